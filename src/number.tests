@@ -1,0 +1,53 @@
+fn number(text: Str) -> Number { Number.parse(text) else panic("{text} is a number") }
+
+test "a number has many spellings" {
+  spelling = each("+999", "0999", "999.", "999.00", "9.99e2", "9.99E+02", "9990e-1", ".0999e4")
+  expect number(spelling) == number("999")
+  expect number(spelling).plain_text(3) == "999"
+}
+
+test "zero has no sign or scale" {
+  expect number(each("-0", "+0.0", "000", ".0", "0e7")) == number("0")
+}
+
+test "other text isn't a number" {
+  text = each("", "-", ".", "e1", "1e", "1e1.5", "1.2.3", "-+1", "--1", "1,000", " 1", "NaN", "٩")
+  expect Number.parse(text) is none
+}
+
+test "numbers that a float would confuse are kept apart" {
+  expect number("99999999999999999998").is_below(number("99999999999999999999"))
+  expect number("999").is_below(number("999.00000000000000000001"))
+}
+
+test "a huge exponent costs nothing" {
+  expect number("9").is_below(number("1e999999999999"))
+  expect number("1e999999999999").plain_text(80) is none
+  expect number("1e-999999999999").plain_text(80) is none
+  expect Number.parse("1e9223372036854775807") is none
+}
+
+type Places = Int where 0 <= it <= 6
+
+test "order and equality agree with integer arithmetic" (a: i16, p: Places, b: i16, q: Places) {
+  left = number("{a}e-{p}")
+  right = number("{b}e-{q}")
+  difference = Int(a) * 10.pow(q) - Int(b) * 10.pow(p)
+  expect left.is_below(right) == (difference < 0)
+  expect (left == right) == (difference == 0)
+}
+
+type Thousandths = Decimal(3)
+
+test "the plain spelling is a Decimal's, without its last zeros" (units: i32) {
+  expected = Thousandths.units(units).text().without_trailing_zeros()
+  expect number("{units}e-3").plain_text(expected.size) == expected
+  expect number("{units}e-3").plain_text(expected.size - 1) is none
+}
+
+test "a range includes its ends" {
+  range = Range { low: number("-1.5"), high: number("120") }
+  expect range.has(number(each("-1.5", "0", "120")))
+  expect not range.has(number(each("-1.51", "120.01")))
+  expect Range { low: none, high: none }.has(number("-1e99"))
+}
