@@ -1,0 +1,130 @@
+// What one field's cells mean: which real values it can hold, and which codes stand for absence.
+import ./number { Number, Range }
+import ./reason { Cell, Reason }
+
+// A number of characters.
+pub type Width = Int where it >= 1
+
+pub data Code { text: Text, reason: Reason }
+
+pub type Convention {
+  values: Values,
+  pub readonly width: Width?,
+  declared: Map<Meaning, Code> = Map(),
+}
+
+// The real values that a field can hold.
+type Values = numbers(Range) | categories(Set<Text>) | any_text
+
+// A cell without the details of its spelling. Two cells of a field are the same value, or the same
+// code, exactly when their Meanings are equal.
+type Meaning = number(Number) | word(Text)
+
+pub type DeclarationError =
+  | not_a_number(Text)
+  | empty_range
+  | code_too_wide(Text)
+  | already_declared(Code)
+
+DeclarationError is Shown {
+  fn text(self) -> Text {
+    match self {
+      :not_a_number(bound) => "a range ends at \"{bound}\", which isn't a number"
+      :empty_range => "a range's low end is above its high end"
+      :code_too_wide(code) => "the code \"{code}\" is wider than its field"
+      :already_declared(code) => "the code \"{code.text}\" already means {code.reason}"
+    }
+  }
+}
+
+// A field of numbers from low to high, including both. Leave out an end that's open. Its cells are
+// compared by value, so the code 999 also matches 999.0 and 0999.
+pub fn Convention.numbers(
+  low: Str? = none,
+  high: Str? = none,
+  width: Width? = none,
+  codes: [(Str, Reason)] = [],
+) -> Convention fails DeclarationError {
+  Convention { values: :numbers(parse_range(low, high)), width }.with_codes(codes)
+}
+
+// A field whose real values are all in a list. Its cells are compared as text.
+pub fn Convention.categories(
+  valid: [Str],
+  width: Width? = none,
+  codes: [(Str, Reason)] = [],
+) -> Convention fails DeclarationError {
+  names = Set.of(valid.map(name => Text(name.trim())))
+  Convention { values: :categories(names), width }.with_codes(codes)
+}
+
+// A field in which any text may be a real value.
+pub fn Convention.free_text(width: Width? = none, codes: [(Str, Reason)] = []) -> Convention
+    fails DeclarationError {
+  Convention { values: :any_text, width }.with_codes(codes)
+}
+
+fn Convention.with_codes(take self, codes: [(Str, Reason)]) -> Convention fails DeclarationError {
+  var convention = self
+  for (code, reason) in codes { convention.declare(code, reason) }
+  convention
+}
+
+fn parse_range(low: Str?, high: Str?) -> Range fails DeclarationError {
+  range = Range { low: parse_end(low), high: parse_end(high) }
+  if range.is_empty() { fail :empty_range }
+  range
+}
+
+fn parse_end(end: Str?) -> Number? fails DeclarationError {
+  text = end else return none
+  Number.parse(text.trim()) else fail :not_a_number(text)
+}
+
+// Declares that a code stands for a reason. A blank is the code "". A reason may have several
+// codes, and the first is the one that's written.
+pub fn Convention.declare(edit self, code: Str, reason: Reason) fails DeclarationError {
+  if not @fits(code) { fail :code_too_wide(code) }
+
+  meaning = @meaning(code)
+  if @declared.get(meaning) is some(earlier) {
+    if earlier.reason != reason { fail :already_declared(earlier) }
+  } else {
+    @declared[meaning] = Code { text: code, reason }
+  }
+}
+
+// Lists the codes in the order that they were declared.
+pub fn Convention.codes(self) -> List<Code> { @declared.values() }
+
+// Only a declared code is absent. Anything else is a real value, even if it's blank or out of
+// range.
+pub fn Convention.read(self, text: Str) -> Cell {
+  if @reason_for(text) is some(reason) { :absent(reason) } else { :value(text) }
+}
+
+pub fn Convention.read_all(self, column: [Text]) -> List<Cell> { column.map(text => @read(text)) }
+
+// Returns the reason that a cell's text stands for, or none if it isn't a declared code.
+pub fn Convention.reason_for(self, text: Str) -> Reason? { @declared.get(@meaning(text))?.reason }
+
+// Whether a text is in the valid range, or is one of the categories. It may be a code as well.
+pub fn Convention.is_valid(self, text: Str) -> Bool {
+  match (@values, @meaning(text)) {
+    (:numbers(range), :number(number)) => range.has(number)
+    (:categories(names), :word(word)) => names.has(word)
+    (:any_text, _) => true
+    else => false
+  }
+}
+
+pub fn Convention.fits(self, text: Str) -> Bool {
+  if @width is some(width) { text.char_count() <= width } else { true }
+}
+
+// Spaces around a cell are ignored, since fixed-width files pad with them.
+fn Convention.meaning(self, text: Str) -> Meaning {
+  trimmed = text.trim()
+  if @values is :numbers(_) and Number.parse(trimmed) is some(number) { return :number(number) }
+  :word(trimmed)
+}

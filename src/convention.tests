@@ -1,0 +1,65 @@
+fn ages() -> Convention {
+  Convention.numbers("0", "120", codes: [
+    ("999", :unknown),
+    ("-1", :refused),
+    ("N/A", :not_applicable),
+  ])
+}
+
+test "a declared code is read as its reason, and the rest as real values" {
+  expect ages().read_all(["42", "999", "-1", "N/A"])
+    == [:value("42"), :absent(:unknown), :absent(:refused), :absent(:not_applicable)]
+}
+
+test "a numeric code is found however it's spelled" {
+  expect ages().read(each("999.0", " 999 ", "0999", "+999", "9.99E2")) == :absent(:unknown)
+}
+
+test "what isn't declared stays a real value, with its exact text" {
+  text = each("", " ", "998", "9999", "-999", "999.5", "n/a", " 042")
+  expect ages().read(text) == :value(text)
+}
+
+test "a blank code matches a cell of spaces" {
+  field = Convention.free_text(codes: [("", :unspecified)])
+  expect field.read(each("", "   ", "\t")) == :absent(:unspecified)
+}
+
+test "text is compared as text" {
+  field = Convention.free_text(codes: [("9", :unknown), ("NA", :other("not asked"))])
+  expect field.read_all(["9", "09", "NA ", "Na"])
+    == [:absent(:unknown), :value("09"), :absent(:other("not asked")), :value("Na")]
+}
+
+test "a code inside the valid range is still a code" {
+  expect Convention.numbers("0", "120", codes: [("99", :unknown)]).read("99") == :absent(:unknown)
+}
+
+test "one code can't have two reasons" {
+  var field = ages()
+  expect field.declare("999.0", :refused) fails :already_declared(Code {
+    text: "999",
+    reason: :unknown,
+  })
+
+  field.declare("999.0", :unknown)
+  expect field.codes() == ages().codes()
+}
+
+test "a declaration that makes no sense is refused" {
+  expect Convention.numbers("ten", "20") fails :not_a_number("ten")
+  expect Convention.numbers("2", "1") fails :empty_range
+  expect Convention.numbers(width: 2, codes: [("999", :unknown)]) fails :code_too_wide("999")
+}
+
+test "a field knows its valid values" {
+  expect ages().is_valid(each("0", "120.0", " 7"))
+  expect not ages().is_valid(each("-1", "120.5", "", "old"))
+  expect Convention.categories(["M ", "F"]).is_valid(each("M", " F"))
+  expect not Convention.categories(["M", "1"]).is_valid(each("m", "01", ""))
+}
+
+test "a width counts characters" {
+  field = Convention.free_text(width: 3)
+  expect field.fits("née") and not field.fits("nées")
+}
