@@ -11,7 +11,10 @@ pub type Convention {
   values: Values,
   pub readonly width: Width?,
   declared: Map<Meaning, Code> = Map(),
+  code_ranges: List<CodeRange> = [],
 }
+
+data CodeRange { range: Range, reason: Reason }
 
 // The real values that a field can hold.
 type Values = numbers(Range) | categories(Set<Text>) | any_text
@@ -25,6 +28,8 @@ pub type DeclarationError =
   | empty_range
   | code_too_wide(Text)
   | already_declared(Code)
+  | ranges_overlap(Reason)
+  | range_in_text_field
 
 DeclarationError is Shown {
   fn text(self) -> Text {
@@ -33,6 +38,8 @@ DeclarationError is Shown {
       :empty_range => "a range's low end is above its high end"
       :code_too_wide(code) => "the code \"{code}\" is wider than its field"
       :already_declared(code) => "the code \"{code.text}\" already means {code.reason}"
+      :ranges_overlap(reason) => "part of the range already means {reason}"
+      :range_in_text_field => "only a field of numbers can have a range of codes"
     }
   }
 }
@@ -94,7 +101,28 @@ pub fn Convention.declare(edit self, code: Str, reason: Reason) fails Declaratio
   }
 }
 
-// Lists the codes in the order that they were declared.
+// Declares that every number from low to high stands for a reason, as when all negative numbers
+// mean unknown. A single code that's declared inside the range keeps its own reason.
+pub fn Convention.declare_range(edit self, reason: Reason, low: Str? = none, high: Str? = none)
+    fails DeclarationError {
+  if @values is not :numbers(_) { fail :range_in_text_field }
+
+  range = parse_range(low, high)
+  for earlier in @code_ranges {
+    if earlier.reason != reason and earlier.range.overlaps(range) {
+      fail :ranges_overlap(earlier.reason)
+    }
+  }
+
+  @code_ranges.push(CodeRange { range, reason })
+}
+
+// Lists the reasons that a cell of this field can be read as.
+pub fn Convention.reasons(self) -> List<Reason> {
+  Set.of(@codes().map(code => code.reason) + @code_ranges.map(codes => codes.reason)).keys()
+}
+
+// Lists the single codes in the order that they were declared.
 pub fn Convention.codes(self) -> List<Code> { @declared.values() }
 
 // Only a declared code is absent. Anything else is a real value, even if it's blank or out of
@@ -106,7 +134,12 @@ pub fn Convention.read(self, text: Str) -> Cell {
 pub fn Convention.read_all(self, column: [Text]) -> List<Cell> { column.map(text => @read(text)) }
 
 // Returns the reason that a cell's text stands for, or none if it isn't a declared code.
-pub fn Convention.reason_for(self, text: Str) -> Reason? { @declared.get(@meaning(text))?.reason }
+pub fn Convention.reason_for(self, text: Str) -> Reason? {
+  meaning = @meaning(text)
+  if @declared.get(meaning) is some(code) { return code.reason }
+  :number(number) = meaning else return none
+  @code_ranges.first_where(codes => codes.range.has(number))?.reason
+}
 
 // Whether a text is in the valid range, or is one of the categories. It may be a code as well.
 pub fn Convention.is_valid(self, text: Str) -> Bool {

@@ -63,3 +63,28 @@ test "a width counts characters" {
   field = Convention.free_text(width: 3)
   expect field.fits("née") and not field.fits("nées")
 }
+
+test "a range of codes covers every number in it, apart from single codes" {
+  var field = Convention.numbers(codes: [("-7", :refused)])
+  field.declare_range(:unknown, high: "-1")
+  field.declare_range(:not_applicable, "990", "999")
+  expect field.read(each("-1", "-2.5", "-1e40")) == :absent(:unknown)
+  expect field.read("-7") == :absent(:refused)
+  expect field.read(each("990", "999.0")) == :absent(:not_applicable)
+  expect field.read(each("-0.5", "-0", "989", "999.1", "-x")) is :value(_)
+  expect field.reasons() == [:refused, :unknown, :not_applicable]
+}
+
+test "ranges may overlap only if they have the same reason" {
+  var field = Convention.numbers()
+  field.declare_range(:unknown, "990", "999")
+  expect field.declare_range(:refused, low: "999") fails :ranges_overlap(:unknown)
+  expect field.declare_range(:refused, high: "990") fails :ranges_overlap(:unknown)
+  field.declare_range(:unknown, low: "999")
+  expect field.reasons() == [:unknown]
+}
+
+test "a field of text has no ranges" {
+  var field = Convention.free_text()
+  expect field.declare_range(:unknown, "1", "9") fails :range_in_text_field
+}

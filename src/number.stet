@@ -70,6 +70,11 @@ pub fn Range.has(self, number: Number) -> Bool {
 
 pub fn Range.is_empty(self) -> Bool { not is_in_order(@low, @high) }
 
+// Neither range may be empty.
+pub fn Range.overlaps(self, other: Range) -> Bool {
+  is_in_order(@low, other.high) and is_in_order(other.low, @high)
+}
+
 fn is_in_order(low: Number?, high: Number?) -> Bool {
   not (low is some(first) and high is some(last) and last.is_below(first))
 }
