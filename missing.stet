@@ -4,6 +4,7 @@
 pub module
 
 import ./src/convention
+import ./src/plan
 import ./src/reason
 
 // What a cell means.
@@ -15,3 +16,9 @@ pub type Convention = convention.Convention
 pub type Code = convention.Code
 pub type Width = convention.Width
 pub type DeclarationError = convention.DeclarationError
+
+// Writing to another convention.
+pub type Plan = plan.Plan
+pub type Loss = plan.Loss
+pub type Problem = plan.Problem
+pub type BadCell = plan.BadCell

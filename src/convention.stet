@@ -161,3 +161,21 @@ fn Convention.meaning(self, text: Str) -> Meaning {
   if @values is :numbers(_) and Number.parse(trimmed) is some(number) { return :number(number) }
   :word(trimmed)
 }
+
+// Returns the first code that was declared for a reason.
+internal fn Convention.code_for(self, reason: Reason) -> Text? {
+  @codes().first_where(code => code.reason == reason)?.text
+}
+
+// Returns a text as it is if it fits the field, and otherwise without its padding and needless
+// zeros, so that 042 fits a width of 2. It never rounds or cuts a value.
+internal fn Convention.fitted(self, text: Str) -> Text? {
+  if @fits(text) { return text }
+
+  short = match @meaning(text) {
+    :number(number) => try number.plain_text(text.size)
+    :word(word) => word
+  }
+
+  if @fits(short) { short } else { none }
+}
