@@ -1,0 +1,41 @@
+fn span(low: Whole, high: Whole) -> Span { Span { low, high } }
+
+test "the shortest series of nines above the valid range comes first" {
+  expect choose(span(-999, 9999), [span(1, 5)], [], 3) == [9, 8, 7]
+  expect choose(span(-999, 9999), [span(18, 96)], [], 3) == [99, 98, 97]
+  expect choose(span(-999, 9999), [span(18, 97)], [], 3) == [999, 998, 997]
+  expect choose(span(-999, 9999), [span(0, 120)], [span(998, 998)], 2) == [999, 997]
+}
+
+test "a negative series comes next" {
+  expect choose(span(-9, 99), [span(0, 97)], [], 3) == [-9, -8, -7]
+  expect choose(span(-99, 999), [span(-40, 999)], [], 2) == [-99, -98]
+}
+
+test "a tight field gives up every number that it has" {
+  expect choose(span(0, 9), [span(1, 3), span(5, 8)], [], 5) == [9, 0, 4]
+  expect choose(span(0, 9), [span(0, 9)], [], 1) == []
+}
+
+type Small = Int where -12 <= it <= 12
+type Count = Int where 0 <= it <= 26
+
+test "codes run out only when every number is taken" (
+  low: Small,
+  high: Small,
+  valid: List<(Small, Small)>,
+  reserved: List<Small>,
+  count: Count,
+) {
+  var free = List<Int>()
+  for number in low..=high {
+    if not reserved.has(number) and not valid.any(((a, b)) => a <= number <= b) {
+      free.push(number)
+    }
+  }
+
+  chosen =
+    choose(span(low, high), valid.map(((a, b)) => span(a, b)), reserved.map(n => span(n, n)), count)
+  expect Set.of(chosen).size == chosen.size == min(count, free.size)
+  expect chosen.all(number => free.has(number))
+}
