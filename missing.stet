@@ -15,6 +15,7 @@ pub type Reason = reason.Reason
 pub type Convention = convention.Convention
 pub type Code = convention.Code
 pub type Width = convention.Width
+pub type NewCodes = convention.NewCodes
 pub type DeclarationError = convention.DeclarationError
 
 // Writing to another convention.

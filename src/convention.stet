@@ -1,15 +1,23 @@
 // What one field's cells mean: which real values it can hold, and which codes stand for absence.
+part choosing
+
 import ./number { Number, Range }
 import ./reason { Cell, Reason }
+import ./spare { Span, Whole }
 
 // A number of characters.
 pub type Width = Int where it >= 1
+
+// Whether codes may be chosen for a target, beyond those that it declares. With unsigned, they may
+// be, but can't be negative.
+pub type NewCodes = allowed | unsigned | forbidden
 
 pub data Code { text: Text, reason: Reason }
 
 pub type Convention {
   values: Values,
   pub readonly width: Width?,
+  new_codes: NewCodes,
   declared: Map<Meaning, Code> = Map(),
   code_ranges: List<CodeRange> = [],
 }
@@ -51,8 +59,9 @@ pub fn Convention.numbers(
   high: Str? = none,
   width: Width? = none,
   codes: [(Str, Reason)] = [],
+  new_codes: NewCodes = :allowed,
 ) -> Convention fails DeclarationError {
-  Convention { values: :numbers(parse_range(low, high)), width }.with_codes(codes)
+  Convention { values: :numbers(parse_range(low, high)), width, new_codes }.with_codes(codes)
 }
 
 // A field whose real values are all in a list. Its cells are compared as text.
@@ -60,15 +69,16 @@ pub fn Convention.categories(
   valid: [Str],
   width: Width? = none,
   codes: [(Str, Reason)] = [],
+  new_codes: NewCodes = :allowed,
 ) -> Convention fails DeclarationError {
   names = Set.of(valid.map(name => Text(name.trim())))
-  Convention { values: :categories(names), width }.with_codes(codes)
+  Convention { values: :categories(names), width, new_codes }.with_codes(codes)
 }
 
-// A field in which any text may be a real value.
+// A field in which any text may be a real value, so no code can be chosen for it.
 pub fn Convention.free_text(width: Width? = none, codes: [(Str, Reason)] = []) -> Convention
     fails DeclarationError {
-  Convention { values: :any_text, width }.with_codes(codes)
+  Convention { values: :any_text, width, new_codes: :forbidden }.with_codes(codes)
 }
 
 fn Convention.with_codes(take self, codes: [(Str, Reason)]) -> Convention fails DeclarationError {
@@ -160,11 +170,6 @@ fn Convention.meaning(self, text: Str) -> Meaning {
   trimmed = text.trim()
   if @values is :numbers(_) and Number.parse(trimmed) is some(number) { return :number(number) }
   :word(trimmed)
-}
-
-// Returns the first code that was declared for a reason.
-internal fn Convention.code_for(self, reason: Reason) -> Text? {
-  @codes().first_where(code => code.reason == reason)?.text
 }
 
 // Returns a text as it is if it fits the field, and otherwise without its padding and needless

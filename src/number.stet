@@ -61,6 +61,27 @@ pub fn Number.plain_text(self, max_size: Size) -> Text? {
   if text.size <= max_size { text } else { none }
 }
 
+// Rounds down to a whole number, and moves one that's past a limit to that limit.
+pub fn Number.floor_within(self, limit: Size) -> Int {
+  (size, has_fraction) = @whole_part(limit)
+  if @sign >= 0 { size } else if has_fraction and size < limit { -size - 1 } else { -size }
+}
+
+pub fn Number.ceiling_within(self, limit: Size) -> Int {
+  -Number { ..self, sign: -@sign }.floor_within(limit)
+}
+
+// Returns the size of the part before the point, up to a limit, and whether a fraction follows it.
+fn Number.whole_part(self, limit: Size) -> (Int, Bool) {
+  var size = 0
+  for place in 0..@point {
+    size = size * 10 + (if @digits.get(place) is some(digit) { Int(digit - '0') } else { 0 })
+    if size >= limit { break }
+  }
+
+  (min(size, limit), @digits.size > @point)
+}
+
 // The numbers from low to high, including both. An end that's none is open.
 pub data Range { low: Number?, high: Number? }
 

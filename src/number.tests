@@ -51,3 +51,15 @@ test "a range includes its ends" {
   expect not range.has(number(each("-1.51", "120.01")))
   expect Range { low: none, high: none }.has(number("-1e99"))
 }
+
+test "rounding agrees with integer arithmetic" (units: i32, places: Places, limit: u16) {
+  exact = number("{units}e-{places}")
+  bound = Int(limit)
+  expect exact.floor_within(bound) == Int(units).floor_div(10.pow(places)).clamp(-bound, bound)
+  expect exact.ceiling_within(bound) == Int(units).ceil_div(10.pow(places)).clamp(-bound, bound)
+}
+
+test "rounding copes with huge exponents" {
+  expect number("1e999999999999").floor_within(1000) == 1000
+  expect number("-1e-999999999999").floor_within(1000) == -1
+}

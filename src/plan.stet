@@ -3,7 +3,7 @@ import ./convention { Convention }
 import ./reason { Cell, Reason }
 
 pub type Plan {
-  // Reads what the plan writes.
+  // The target, with the codes that were chosen for it. It reads what the plan writes.
   pub readonly convention: Convention,
   // The code that each reason is written as.
   pub readonly codes: Map<Reason, Text>,
@@ -38,17 +38,24 @@ BadCell is Shown {
   fn text(self) -> Text { "at index {@index}, {@problem}" }
 }
 
-// Settles which code each of these reasons will be written as.
+// Settles which code each of these reasons will be written as. It uses the target's own code where
+// there is one, and otherwise chooses one, in the order of the reasons.
 pub fn Plan.new(target: Convention, reasons: [Reason]) -> Plan fails Loss {
   uncoded = Set.of(reasons).keys().filter(reason => target.code_for(reason) is none)
-  if not uncoded.is_empty() { fail Loss { reasons: uncoded } }
+  spare = target.spare_codes(uncoded.size)
+  if spare.size < uncoded.size { fail Loss { reasons: uncoded[spare.size..] } }
+
+  var convention = target
+  for index, reason in uncoded {
+    convention.declare(spare[index], reason) catch _ { panic("a spare code fits, and is new") }
+  }
 
   var codes = Map<Reason, Text>()
   for reason in reasons {
-    codes[reason] = target.code_for(reason) else panic("every reason has a code by now")
+    codes[reason] = convention.code_for(reason) else panic("every reason has a code by now")
   }
 
-  Plan { convention: target, codes }
+  Plan { convention, codes }
 }
 
 pub fn Plan.write(self, cell: Cell) -> Text fails Problem {

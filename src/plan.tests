@@ -1,3 +1,5 @@
+import ./convention { Code }
+
 test "a reason is written as the first code that the target has for it" {
   target =
     Convention.numbers("0", "120", codes: [("", :unknown), ("NA", :unknown), ("-1", :refused)])
@@ -52,4 +54,64 @@ test "a reason that wasn't planned for is refused" {
 test "a reason that has no code is reported before anything is written" {
   target = Convention.free_text(codes: [("NA", :unknown)])
   expect Plan.new(target, [:refused, :unknown]) fails Loss { reasons: [:refused] }
+}
+
+const three_reasons: List<Reason> = [:unknown, :refused, :not_applicable]
+
+fn codes_for(target: Convention) -> List<Text> { Plan.new(target, three_reasons).codes.values() }
+
+test "chosen codes fit the width and lie outside the valid range" {
+  expect codes_for(Convention.numbers("1", "5", width: 1)) == ["9", "8", "7"]
+  expect codes_for(Convention.numbers("0", "120", width: 8)) == ["999", "998", "997"]
+  expect codes_for(Convention.numbers("0", "96.5", width: 4)) == ["99", "98", "97"]
+  expect codes_for(Convention.numbers("0", "999", width: 3)) == ["-9", "-8", "-7"]
+  expect codes_for(Convention.numbers(low: "-273.15")) == ["-999", "-998", "-997"]
+  expect codes_for(Convention.numbers("1", "7", width: 1)) == ["9", "8", "0"]
+}
+
+test "chosen codes avoid the target's own" {
+  var target = Convention.numbers("0", "120", codes: [("999.0", :refused)])
+  target.declare_range(:other("lost"), "990", "997")
+  expect codes_for(target) == ["998", "999.0", "989"]
+}
+
+test "chosen codes avoid categories, however they're padded" {
+  expect codes_for(Convention.categories(["M", "F"], width: 1)) == ["9", "8", "7"]
+  expect codes_for(Convention.categories(["01", "09"], width: 2)) == ["99", "98", "97"]
+  expect codes_for(Convention.categories(["0", "1", "2", "9"], width: 1)) == ["3", "4", "5"]
+}
+
+test "a chosen code is short enough for a float to hold" {
+  expect codes_for(Convention.numbers("0", "1e14"))[0] == "999999999999999"
+  expect codes_for(Convention.numbers("0", "1e15", width: Int.max_value()))[0] == "-9"
+}
+
+test "the plan's convention declares the chosen codes" {
+  plan = Plan.new(Convention.numbers("0", "120"), [:refused])
+  expect plan.convention.codes() == [Code { text: "999", reason: :refused }]
+  expect plan.write(:value("999")) fails :is_a_code("999")
+}
+
+test "a reason with only a range is written as a number from it" {
+  var target = Convention.numbers("0", "120", width: 3, codes: [("-1", :other("lost"))])
+  target.declare_range(:unknown, high: "-1")
+  target.declare_range(:refused, "900", "5000")
+  target.declare_range(:not_applicable, "110", "130")
+  expect codes_for(target) == ["-2", "999", "130"]
+
+  var any_number = Convention.numbers(new_codes: :forbidden)
+  any_number.declare_range(:unknown, low: "990")
+  expect Plan.new(any_number, [:unknown]).codes.values() == ["990"]
+}
+
+test "no code is chosen where none is safe or allowed" {
+  target = each(
+    Convention.numbers(),
+    Convention.free_text(),
+    Convention.numbers("0", "9", width: 1),
+    Convention.numbers("0", "99", width: 2, new_codes: :unsigned),
+    Convention.numbers("0", "5", new_codes: :forbidden),
+  )
+
+  expect Plan.new(target, [:refused]) fails Loss { reasons: [:refused] }
 }

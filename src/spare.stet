@@ -20,7 +20,7 @@ pub fn Span.within(self, other: Span) -> Span {
 fn Span.mirrored(self) -> Span { Span { low: -@high, high: -@low } }
 
 // Returns the largest number that has this many digits, or the largest code.
-pub fn nines(digits: Size) -> Int {
+pub fn nines(digits: Int) -> Int {
   var number = 0
   for _ in 0..min(digits, max_digits) { number = number * 10 + 9 }
   number
@@ -81,8 +81,4 @@ pub fn choose(room: Span, valid: [Span], reserved: [Span], count: Size) -> List<
 }
 
 // The positive numbers that have exactly this many digits.
-fn with_digits(digits: Int) -> Span {
-  require digits >= 1
-
-  Span { low: nines(digits - 1) + 1, high: nines(digits) }
-}
+fn with_digits(digits: Int) -> Span { Span { low: nines(digits - 1) + 1, high: nines(digits) } }

@@ -1,0 +1,84 @@
+// Which codes a convention can write, both from those that it declares and beyond them.
+part of convention
+
+// Returns the first code that was declared for a reason, or else a number from one of its ranges.
+internal fn Convention.code_for(self, reason: Reason) -> Text? {
+  if @codes().first_where(code => code.reason == reason) is some(code) { return code.text }
+
+  ranges = @code_ranges.filter(codes => codes.reason == reason).map(codes => codes.range)
+  if ranges.is_empty() { return none }
+
+  single_codes = number_spans(@codes().map(code => code.text))
+  number =
+    try (@first_free(ranges, single_codes + @valid_spans()) else @first_free(ranges, single_codes))
+  code = "{number}"
+  if not @fits(code) or @reason_for(code) != reason { panic("a range's code has to read back") }
+  code
+}
+
+// Takes a range's high end where it can, which is 999 for 990 to 999, and -1 for negative numbers.
+fn Convention.first_free(self, ranges: [Range], taken: [Span]) -> Int? {
+  for range in ranges {
+    room = span_of(range).within(@room())
+    free = if range.high is none {
+      spare.lowest_free(room, taken, 1)
+    } else {
+      spare.highest_free(room, taken, 1)
+    }
+
+    if free.first() is some(number) { return number }
+  }
+
+  none
+}
+
+// Chooses up to count new codes. It returns fewer only if the field has no more.
+internal fn Convention.spare_codes(self, count: Size) -> List<Text> {
+  room = match @new_codes {
+    :allowed => @room()
+    :unsigned => Span { ..@room(), low: 0 }
+    :forbidden => return []
+  }
+
+  reserved =
+    number_spans(@codes().map(code => code.text)) + @code_ranges.map(codes => span_of(codes.range))
+  codes = spare.choose(room, @valid_spans(), reserved, count).map(number => "{number}")
+
+  // The search works on spans of whole numbers, so its answer is checked against the field itself.
+  if not codes.all(code => @is_spare(code)) { panic("a chosen code has to be spare") }
+  codes
+}
+
+fn Convention.is_spare(self, code: Str) -> Bool {
+  @fits(code) and not @is_valid(code) and @reason_for(code) is none
+}
+
+// The whole numbers that fit the width. A minus sign takes up a character.
+fn Convention.room(self) -> Span {
+  width = @width else (spare.max_digits + 1)
+  Span { low: -spare.nines(width - 1), high: spare.nines(width) }
+}
+
+fn Convention.valid_spans(self) -> List<Span> {
+  match @values {
+    :numbers(range) => [span_of(range)]
+    :categories(names) => number_spans(names.keys())
+    :any_text => [span_of(Range { low: none, high: none })]
+  }
+}
+
+// Even in a field of text, 09 takes up 9, since a spreadsheet would make them the same.
+fn number_spans(texts: [Text]) -> List<Span> {
+  texts
+    .filter_map(text => Number.parse(text.trim()))
+    .map(number => span_of(Range { low: number, high: number }))
+}
+
+// The whole numbers in a range.
+fn span_of(range: Range) -> Span {
+  limit = spare.beyond_codes
+  Span {
+    low: range.low.map(low => low.ceiling_within(limit)) else -limit,
+    high: range.high.map(high => high.floor_within(limit)) else limit,
+  }
+}
