@@ -21,5 +21,9 @@ pub type DeclarationError = convention.DeclarationError
 // Writing to another convention.
 pub type Plan = plan.Plan
 pub type Loss = plan.Loss
+pub type Merges = plan.Merges
 pub type Problem = plan.Problem
 pub type BadCell = plan.BadCell
+
+// Lists the reasons that occur in some cells, for a plan that needs no more codes than they do.
+pub fn reasons_in(cells: [Cell]) -> List<Reason> { reason.reasons_in(cells) }

@@ -9,14 +9,28 @@ pub type Plan {
   pub readonly codes: Map<Reason, Text>,
 }
 
-// The target has no way to keep these reasons.
-pub data Loss { reasons: List<Reason> }
+// Gives up reasons on purpose. Each key is written as the reason that it maps to.
+pub type Merges = Map<Reason, Reason>
 
-Loss is Shown {
-  fn text(self) -> Text { "the target has no code for {listed(@reasons)}" }
+// The target has too few codes.
+pub data Loss {
+  // The reasons that it can't keep.
+  reasons: List<Reason>,
+  // Merges that make the plan work, by writing those reasons as unspecified. It's none if the
+  // target has no code for that either.
+  remedy: Merges?,
 }
 
-fn listed(reasons: [Reason]) -> Text { reasons.map(reason => "{reason}").join(", ") }
+Loss is Shown {
+  fn text(self) -> Text {
+    names = @reasons.map(reason => "{reason}").join(", ")
+    if @remedy is none {
+      "the target has no code for these reasons: {names}"
+    } else {
+      "the target can only write these reasons as unspecified: {names}"
+    }
+  }
+}
 
 // Why a cell can't be written.
 pub type Problem = is_a_code(Text) | not_valid(Text) | too_wide(Text) | unplanned(Reason)
@@ -39,11 +53,12 @@ BadCell is Shown {
 }
 
 // Settles which code each of these reasons will be written as. It uses the target's own code where
-// there is one, and otherwise chooses one, in the order of the reasons.
-pub fn Plan.new(target: Convention, reasons: [Reason]) -> Plan fails Loss {
-  uncoded = Set.of(reasons).keys().filter(reason => target.code_for(reason) is none)
+// there is one, and otherwise chooses one. If codes are short, earlier reasons come first.
+pub fn Plan.new(target: Convention, reasons: [Reason], merges: Merges = Map()) -> Plan fails Loss {
+  wanted = Set.of(reasons.map(reason => merged(reason, merges))).keys()
+  uncoded = wanted.filter(reason => target.code_for(reason) is none)
   spare = target.spare_codes(uncoded.size)
-  if spare.size < uncoded.size { fail Loss { reasons: uncoded[spare.size..] } }
+  if spare.size < uncoded.size { fail shortage(target, uncoded, spare.size, merges) }
 
   var convention = target
   for index, reason in uncoded {
@@ -52,10 +67,35 @@ pub fn Plan.new(target: Convention, reasons: [Reason]) -> Plan fails Loss {
 
   var codes = Map<Reason, Text>()
   for reason in reasons {
-    codes[reason] = convention.code_for(reason) else panic("every reason has a code by now")
+    codes[reason] =
+      convention.code_for(merged(reason, merges)) else panic("every reason has a code by now")
   }
 
   Plan { convention, codes }
+}
+
+fn merged(reason: Reason, merges: Merges) -> Reason { merges.get(reason) else reason }
+
+// Reports that only spare_count of the uncoded reasons can have a code. The remedy never passes one
+// reason off as another, so it needs a code for unspecified, which may take one of the spare ones.
+fn shortage(target: Convention, uncoded: [Reason], spare_count: Size, merges: Merges) -> Loss {
+  has_fallback = target.code_for(:unspecified) is not none
+  if spare_count == 0 and not has_fallback { return Loss { reasons: uncoded, remedy: none } }
+
+  kept_count = if has_fallback { spare_count } else { spare_count - 1 }
+  lost = uncoded.filter(reason => reason != :unspecified).split_off(kept_count)
+
+  // Merges don't chain, so one that led to a lost reason has to lead to unspecified too.
+  var remedy = merges
+  for reason, into in merges {
+    if lost.has(into) { remedy[reason] = :unspecified }
+  }
+
+  for reason in lost {
+    if not merges.has(reason) { remedy[reason] = :unspecified }
+  }
+
+  Loss { reasons: lost, remedy }
 }
 
 pub fn Plan.write(self, cell: Cell) -> Text fails Problem {

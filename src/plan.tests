@@ -53,7 +53,7 @@ test "a reason that wasn't planned for is refused" {
 
 test "a reason that has no code is reported before anything is written" {
   target = Convention.free_text(codes: [("NA", :unknown)])
-  expect Plan.new(target, [:refused, :unknown]) fails Loss { reasons: [:refused] }
+  expect Plan.new(target, [:refused, :unknown]) fails Loss { reasons: [:refused], remedy: none }
 }
 
 const three_reasons: List<Reason> = [:unknown, :refused, :not_applicable]
@@ -113,5 +113,45 @@ test "no code is chosen where none is safe or allowed" {
     Convention.numbers("0", "5", new_codes: :forbidden),
   )
 
-  expect Plan.new(target, [:refused]) fails Loss { reasons: [:refused] }
+  expect Plan.new(target, [:refused]) fails Loss { reasons: [:refused], remedy: none }
+}
+
+fn loss_of(target: Convention, reasons: [Reason], merges: Merges = Map()) -> Loss {
+  _ = Plan.new(target, reasons, merges) catch loss { return loss }
+  panic("the plan should have been refused")
+}
+
+test "reasons that would share a code are reported, and merged only when that's accepted" {
+  target = Convention.numbers("0", "7", width: 1)
+  loss = loss_of(target, three_reasons)
+  expect loss.reasons == [:refused, :not_applicable]
+  expect "{loss}"
+    == "the target can only write these reasons as unspecified: refused, not applicable"
+
+  plan = Plan.new(target, three_reasons, loss.remedy else panic("there are two spare codes"))
+  expect plan.codes.values() == ["9", "8", "8"]
+  expect plan.convention.read_all(["9", "8"]) == [:absent(:unknown), :absent(:unspecified)]
+}
+
+test "even one reason isn't silently written as a plain NA" {
+  target = Convention.free_text(codes: [("NA", :unspecified)])
+  expect loss_of(target, [:unspecified, :refused])
+    == Loss { reasons: [:refused], remedy: Map.of_pairs([(:refused, :unspecified)]) }
+}
+
+test "only the caller may write one reason as another" {
+  target = Convention.free_text(codes: [("DK", :unknown)])
+  expect "{loss_of(target, [:unknown, :refused])}"
+    == "the target has no code for these reasons: refused"
+
+  plan = Plan.new(target, [:unknown, :refused], Map.of_pairs([(:refused, :unknown)]))
+  expect plan.codes.values() == ["DK", "DK"]
+}
+
+test "a remedy keeps the caller's merges, unless they lead to a lost reason" {
+  target = Convention.free_text(codes: [("DK", :unknown), ("", :unspecified)])
+  merges: Merges = Map.of_pairs([(:refused, :unknown), (:other("skipped"), :not_applicable)])
+  reasons: List<Reason> = [:refused, :other("skipped")]
+  remedy = loss_of(target, reasons, merges).remedy else panic("a blank is unspecified")
+  expect Plan.new(target, reasons, remedy).codes.values() == ["DK", ""]
 }

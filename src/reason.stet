@@ -20,3 +20,23 @@ Reason is Shown {
 
 // What a cell means, whichever convention it was written in. A real value keeps its exact text.
 pub type Cell = value(Text) | absent(Reason)
+
+// The order is fixed, so that sorting a file's rows doesn't change the codes that it gets.
+pub fn reasons_in(cells: [Cell]) -> List<Reason> {
+  var found = Set<Reason>()
+  for cell in cells {
+    if cell is :absent(reason) { found.add(reason) }
+  }
+
+  found.keys().sorted_by(reason => (reason.rank(), "{reason}"))
+}
+
+fn Reason.rank(self) -> Int {
+  match self {
+    :unknown => 0
+    :refused => 1
+    :not_applicable => 2
+    :other(_) => 3
+    :unspecified => 4
+  }
+}
