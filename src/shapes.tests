@@ -1,0 +1,33 @@
+fn clue_of(text: Str) -> Clue? {
+  if Number.parse(text) is some(number) { number_clue(text, number) } else { word_clue(text) }
+}
+
+test "common codes are recognized by their look" {
+  expect clue_of(each("", "  ", "\u{a0}")) == :blank
+  expect clue_of(each("N/A", "NULL", "NaN", `\N`, "Don't know", ".", "--", "?", ".a"))
+    == :placeholder
+  expect clue_of(each("99", "98", "997", "-999", "999.0", "0999", "-99.9", "9.999e3")) == :nines
+  expect clue_of("9".repeat(400)) == :nines
+  expect clue_of(each("777", "-8888", "6666.0")) == :repeated_digit
+  expect clue_of(each("-32768", "65535", "-999.25", "1e+20", "9.96921e36", "-3.4028235e38"))
+    == :fill_value
+  expect clue_of(
+    each("9999-12-31", "0000-00-00 00:00:00", "99/99/9999", "1900-01-01T00:00Z", "99991231")
+  ) == :placeholder_date
+}
+
+test "ordinary values aren't" {
+  expect clue_of(each("0", "9", "9.99", "99.7", "199", "979", "77", "-1", "1e21", "1e999")) is none
+  expect clue_of(each("Nancy", "n", "a.", "1999-12-31", "--x", "é")) is none
+}
+
+fn is_common(text: Str) -> Bool {
+  Number.parse(text) is some(number) and is_common_code(number)
+}
+
+test "small codes are known, though their look isn't enough" {
+  expect is_common(each("9", "8.0", "77", "-1", "-9", "9.9"))
+  expect not is_common(each("0", "1", "42", "-12", "-0.5"))
+}
+
+test "any text can be judged" (text: Text) { _ = clue_of(text) }
