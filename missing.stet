@@ -6,6 +6,7 @@ pub module
 import ./src/convention
 import ./src/plan
 import ./src/reason
+import ./src/shapes
 
 // What a cell means.
 pub type Cell = reason.Cell
@@ -17,6 +18,10 @@ pub type Code = convention.Code
 pub type Width = convention.Width
 pub type NewCodes = convention.NewCodes
 pub type DeclarationError = convention.DeclarationError
+
+// Flagging values that look like codes.
+pub type Suspect = convention.Suspect
+pub type Clue = shapes.Clue
 
 // Writing to another convention.
 pub type Plan = plan.Plan

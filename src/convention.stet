@@ -1,8 +1,9 @@
 // What one field's cells mean: which real values it can hold, and which codes stand for absence.
-part choosing
+part choosing, suspects
 
 import ./number { Number, Range }
 import ./reason { Cell, Reason }
+import ./shapes { Clue }
 import ./spare { Span, Whole }
 
 // A number of characters.

@@ -88,3 +88,59 @@ test "a field of text has no ranges" {
   var field = Convention.free_text()
   expect field.declare_range(:unknown, "1", "9") fails :range_in_text_field
 }
+
+fn flagged(field: Convention, column: [Text]) -> List<Text> {
+  field.suspects(column).map(suspect => suspect.value)
+}
+
+test "a suspect stays a real value until it's declared" {
+  var field = ages()
+  column: List<Text> = ["42", "998", "999", "998.0"]
+  expect field.suspects(column)
+    == [Suspect { value: "998", clue: :nines, first_index: 1, count: 2 }]
+  expect field.read("998") == :value("998")
+
+  field.declare("998", :refused)
+  expect field.suspects(column) == []
+  expect field.read("998") == :absent(:refused)
+}
+
+test "each suspect says why" {
+  expect ages().suspects(["n/a", "", "R", "-40", "130"]).map(suspect => "{suspect}") == [
+    `"n/a" differs from a declared code only in its case (1 cell)`,
+    `"" is blank (1 cell)`,
+    `"R" is text in a field of numbers (1 cell)`,
+    `"-40" is a common code, and lies apart from the field's values (1 cell)`,
+  ]
+}
+
+test "nines are suspected even among valid values" {
+  expect flagged(Convention.numbers("0", "500000"), ["12000", "9999", "480000"]) == ["9999"]
+}
+
+test "a small number is suspected only outside the declared range" {
+  column: List<Text> = ["1", "2", "9", "0", "-1", "6"]
+  expect flagged(Convention.numbers("1", "5"), column) == ["9", "0", "-1"]
+  expect flagged(Convention.numbers("-5", "10"), column) == []
+  expect flagged(Convention.categories(["1", "2"]), column) == ["9", "0", "-1"]
+}
+
+test "with no range, a small number is suspected if it's beyond the other values" {
+  field = each(Convention.numbers(), Convention.free_text())
+  expect flagged(field, ["9", "-1", "0", "3"]) == ["9", "-1"]
+  expect flagged(field, ["9", "-1", "-12", "30"]) == []
+  expect flagged(field, ["9", "20", "30"]) == []
+  expect flagged(field, ["9"]) == ["9"]
+  expect flagged(field, []) == []
+}
+
+test "a listed category is never suspected" {
+  expect flagged(Convention.categories(["NA", "99", "ZA"]), ["NA", "99", "N/A", "ZW"]) == ["N/A"]
+}
+
+test "a suspect is a real value from the column" (column: List<Text>) {
+  field = each(ages(), Convention.free_text(), Convention.categories(["1"]))
+  for suspect in field.suspects(column) {
+    expect field.read(column[suspect.first_index]) == :value(suspect.value)
+  }
+}

@@ -1,0 +1,86 @@
+// Flagging the undeclared values in a column that look like codes.
+part of convention
+
+// A value that looks like a code. Its spellings, such as 999 and 999.0, are counted together.
+pub data Suspect { value: Text, clue: Clue, first_index: Size, count: Size }
+
+Suspect is Shown {
+  fn text(self) -> Text {
+    "\"{@value}\" {@clue.description} ({@count.with_noun("cell", "cells")})"
+  }
+}
+
+// Lists the real values that look like codes, in the order that they first appear. This is a guess,
+// so it changes nothing, and they're read as real values until they're declared.
+pub fn Convention.suspects(self, column: [Text]) -> List<Suspect> {
+  var found = Map<Meaning, Suspect>(), ordinary: Range? = none
+  for index, text in column {
+    if @reason_for(text) is not none { continue }
+
+    meaning = @meaning(text)
+    if edit found.get(meaning) is some(suspect) {
+      suspect.count += 1
+    } else if @clue(text.trim()) is some(clue) {
+      found[meaning] = Suspect { value: text, clue, first_index: index, count: 1 }
+    } else if Number.parse(text.trim()) is some(number) {
+      ordinary = widened(ordinary, number)
+    }
+  }
+
+  // Whether a number lies apart is only known once the whole column has been seen.
+  found.values()
+    .filter(suspect => suspect.clue != :stray_number or @lies_apart(suspect.value.trim(), ordinary))
+}
+
+// Judges one cell by itself.
+fn Convention.clue(self, text: Str) -> Clue? {
+  // The user has vouched for each category.
+  if @values is :categories(_) and @is_valid(text) { return none }
+
+  number = Number.parse(text) else return @word_clue(text)
+  if shapes.number_clue(text, number) is some(clue) { return clue }
+  if shapes.is_common_code(number) or @is_ruled_out_sign(number) { :stray_number } else { none }
+}
+
+fn Convention.word_clue(self, text: Str) -> Clue? {
+  if @declared.any((_, code) => code.text.trim().bytes.equals_no_case_ascii(text)) {
+    return :like_a_code
+  }
+
+  if shapes.word_clue(text) is some(clue) { return clue }
+  if @values is :numbers(_) { :not_a_number } else { none }
+}
+
+// Whether it's a negative number or a zero, in a field that has no such values.
+fn Convention.is_ruled_out_sign(self, number: Number) -> Bool {
+  number.sign <= 0 and match @values {
+    :numbers(range) => range.low is some(low) and low.sign > number.sign
+    :categories(_) => true
+    :any_text => false
+  }
+}
+
+// What the user declared decides. Where they left the range open, the column's ordinary numbers do.
+fn Convention.lies_apart(self, text: Str, ordinary: Range?) -> Bool {
+  if not @is_valid(text) { return true }
+
+  number = Number.parse(text) else panic("only a number can be a stray number")
+  if @values is :numbers(range)
+      and (if number.sign < 0 { range.low } else { range.high }) is not none {
+    return false
+  }
+
+  seen = ordinary else return true
+  not (if number.sign < 0 {
+    Range { ..seen, high: none }
+  } else {
+    Range { ..seen, low: none }
+  }).has(number)
+}
+
+fn widened(take range: Range?, number: Number) -> Range {
+  var wider = range else Range { low: number, high: number }
+  if wider.low is some(low) and number.is_below(low) { wider.low = number }
+  if wider.high is some(high) and high.is_below(number) { wider.high = number }
+  wider
+}
