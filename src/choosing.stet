@@ -3,6 +3,8 @@ part of convention
 
 // Returns the first code that was declared for a reason, or else a number from one of its ranges.
 internal fn Convention.code_for(self, reason: Reason) -> Text? {
+  claim if result is some(code) { @fits(code) and @reason_for(code) == reason }
+
   if @codes().first_where(code => code.reason == reason) is some(code) { return code.text }
 
   ranges = @code_ranges.filter(codes => codes.reason == reason).map(codes => codes.range)
@@ -34,6 +36,8 @@ fn Convention.first_free(self, ranges: [Range], taken: [Span]) -> Int? {
 
 // Chooses up to count new codes. It returns fewer only if the field has no more.
 internal fn Convention.spare_codes(self, count: Size) -> List<Text> {
+  claim every code in result { @is_spare(code) }
+
   room = match @new_codes {
     :allowed => @room()
     :unsigned => Span { ..@room(), low: 0 }

@@ -22,6 +22,9 @@ pub type Convention {
   declared: Map<Meaning, Code> = Map(),
   code_ranges: List<CodeRange> = [],
 }
+  claim every meaning, code in @declared {
+    @values.meaning(code.text) == meaning and fits_width(code.text, @width)
+  }
 
 data CodeRange { range: Range, reason: Reason }
 
@@ -102,9 +105,16 @@ fn parse_end(end: Str?) -> Number? fails DeclarationError {
 // Declares that a code stands for a reason. A blank is the code "". A reason may have several
 // codes, and the first is the one that's written.
 pub fn Convention.declare(edit self, code: Str, reason: Reason) fails DeclarationError {
+  claim if succeeds { @reason_for(code) == reason } else { identical(self, old self) }
+  claim if (old self).fits(code) and (old self).reason_for(code) is none { succeeds }
+  claim identical(@values, old @values) and @width == old @width
+  claim every other: Text {
+    @is_same(other, code) or @reason_for(other) == (old self).reason_for(other)
+  }
+
   if not @fits(code) { fail :code_too_wide(code) }
 
-  meaning = @meaning(code)
+  meaning = @values.meaning(code)
   if @declared.get(meaning) is some(earlier) {
     if earlier.reason != reason { fail :already_declared(earlier) }
   } else {
@@ -139,14 +149,25 @@ pub fn Convention.codes(self) -> List<Code> { @declared.values() }
 // Only a declared code is absent. Anything else is a real value, even if it's blank or out of
 // range.
 pub fn Convention.read(self, text: Str) -> Cell {
+  claim match result {
+    :value(value) => value == text and every reason: Reason { not @declares(text, reason) }
+    :absent(reason) => @declares(text, reason)
+  }
+
   if @reason_for(text) is some(reason) { :absent(reason) } else { :value(text) }
 }
 
 pub fn Convention.read_all(self, column: [Text]) -> List<Cell> { column.map(text => @read(text)) }
 
+spec fn Convention.declares(self, text: Str, reason: Reason) -> Bool {
+  (any _, code in @declared { code.reason == reason and @is_same(code.text, text) })
+    or (@values.meaning(text) is :number(number)
+      and any codes in @code_ranges { codes.reason == reason and codes.range.has(number) })
+}
+
 // Returns the reason that a cell's text stands for, or none if it isn't a declared code.
 pub fn Convention.reason_for(self, text: Str) -> Reason? {
-  meaning = @meaning(text)
+  meaning = @values.meaning(text)
   if @declared.get(meaning) is some(code) { return code.reason }
   :number(number) = meaning else return none
   @code_ranges.first_where(codes => codes.range.has(number))?.reason
@@ -154,7 +175,7 @@ pub fn Convention.reason_for(self, text: Str) -> Reason? {
 
 // Whether a text is in the valid range, or is one of the categories. It may be a code as well.
 pub fn Convention.is_valid(self, text: Str) -> Bool {
-  match (@values, @meaning(text)) {
+  match (@values, @values.meaning(text)) {
     (:numbers(range), :number(number)) => range.has(number)
     (:categories(names), :word(word)) => names.has(word)
     (:any_text, _) => true
@@ -162,26 +183,37 @@ pub fn Convention.is_valid(self, text: Str) -> Bool {
   }
 }
 
-pub fn Convention.fits(self, text: Str) -> Bool {
-  if @width is some(width) { text.char_count() <= width } else { true }
+pub fn Convention.fits(self, text: Str) -> Bool { fits_width(text, @width) }
+
+fn fits_width(text: Str, width: Width?) -> Bool {
+  if width is some(limit) { text.char_count() <= limit } else { true }
 }
 
 // Spaces around a cell are ignored, since fixed-width files pad with them.
-fn Convention.meaning(self, text: Str) -> Meaning {
+fn Values.meaning(self, text: Str) -> Meaning {
   trimmed = text.trim()
-  if @values is :numbers(_) and Number.parse(trimmed) is some(number) { return :number(number) }
+  if self is :numbers(_) and Number.parse(trimmed) is some(number) { return :number(number) }
   :word(trimmed)
+}
+
+// Whether two texts differ only in their padding, or in how they spell a number.
+internal fn Convention.is_same(self, a: Str, b: Str) -> Bool {
+  @values.meaning(a) == @values.meaning(b)
 }
 
 // Returns a text as it is if it fits the field, and otherwise without its padding and needless
 // zeros, so that 042 fits a width of 2. It never rounds or cuts a value.
 internal fn Convention.fitted(self, text: Str) -> Text? {
+  claim if result is some(short) { @fits(short) and @is_same(short, text) }
+  claim if @fits(text) { result == text }
+
   if @fits(text) { return text }
 
-  short = match @meaning(text) {
+  short = match @values.meaning(text) {
     :number(number) => try number.plain_text(text.size)
     :word(word) => word
   }
 
+  if not @is_same(short, text) { panic("a shorter spelling has to be the same value") }
   if @fits(short) { short } else { none }
 }

@@ -8,6 +8,9 @@ pub type Plan {
   // The code that each reason is written as.
   pub readonly codes: Map<Reason, Text>,
 }
+  claim every _, code in @codes {
+    @convention.fits(code) and @convention.reason_for(code) is not none
+  }
 
 // Gives up reasons on purpose. Each key is written as the reason that it maps to.
 pub type Merges = Map<Reason, Reason>
@@ -55,6 +58,25 @@ BadCell is Shown {
 // Settles which code each of these reasons will be written as. It uses the target's own code where
 // there is one, and otherwise chooses one. If codes are short, earlier reasons come first.
 pub fn Plan.new(target: Convention, reasons: [Reason], merges: Merges = Map()) -> Plan fails Loss {
+  // Each reason reads back as itself, unless the caller merged it.
+  claim if succeeds {
+    every reason in reasons {
+      result.codes.get(reason) is some(code)
+        and result.convention.reason_for(code) == (merges.get(reason) else reason)
+    }
+  }
+
+  // The target's own codes and valid values mean what they did.
+  claim if succeeds {
+    every text: Text {
+      result.convention.is_valid(text) == target.is_valid(text)
+        and result.convention.fits(text) == target.fits(text)
+        and if target.is_valid(text) or target.reason_for(text) is not none {
+          result.convention.reason_for(text) == target.reason_for(text)
+        }
+    }
+  }
+
   wanted = Set.of(reasons.map(reason => merged(reason, merges))).keys()
   uncoded = wanted.filter(reason => target.code_for(reason) is none)
   spare = target.spare_codes(uncoded.size)
@@ -99,6 +121,15 @@ fn shortage(target: Convention, uncoded: [Reason], spare_count: Size, merges: Me
 }
 
 pub fn Plan.write(self, cell: Cell) -> Text fails Problem {
+  claim if succeeds { @is_faithful(cell, result) }
+  claim if cell is :absent(reason) { fails == not @codes.has(reason) }
+  claim if cell is :value(value)
+      and @convention.read(value) is :value(_)
+      and @convention.is_valid(value)
+      and @convention.fits(value) {
+    succeeds and result == value
+  }
+
   match cell {
     :absent(reason) => @codes.get(reason) else fail :unplanned(reason)
     :value(value) => {
@@ -111,10 +142,24 @@ pub fn Plan.write(self, cell: Cell) -> Text fails Problem {
 
 // Writes a whole column, or else fails at the first cell that can't be written.
 pub fn Plan.write_all(self, cells: [Cell]) -> List<Text> fails BadCell {
+  claim if succeeds {
+    result.size == cells.size and every index, cell in cells { @is_faithful(cell, result[index]) }
+  }
+
   var column = List<Text>()
   for index, cell in cells {
     column.push(@write(cell) catch problem { fail BadCell { index, problem } })
   }
 
   column
+}
+
+// Whether a reader of the plan's convention would take this text for this cell.
+spec fn Plan.is_faithful(self, cell: Cell, text: Str) -> Bool {
+  @convention.fits(text) and match cell {
+    :value(value) => @convention.read(text) is :value(_)
+      and @convention.is_valid(text)
+      and @convention.is_same(text, value)
+    :absent(reason) => @convention.read(text) is :absent(_) and @codes.get(reason) == text
+  }
 }

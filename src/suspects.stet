@@ -17,7 +17,7 @@ pub fn Convention.suspects(self, column: [Text]) -> List<Suspect> {
   for index, text in column {
     if @reason_for(text) is not none { continue }
 
-    meaning = @meaning(text)
+    meaning = @values.meaning(text)
     if edit found.get(meaning) is some(suspect) {
       suspect.count += 1
     } else if @clue(text.trim()) is some(clue) {
