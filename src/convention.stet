@@ -65,6 +65,8 @@ pub fn Convention.numbers(
   codes: [(Str, Reason)] = [],
   new_codes: NewCodes = :allowed,
 ) -> Convention fails DeclarationError {
+  claim if succeeds { result.width == width and result.has_just(codes) }
+
   Convention { values: :numbers(parse_range(low, high)), width, new_codes }.with_codes(codes)
 }
 
@@ -75,6 +77,8 @@ pub fn Convention.categories(
   codes: [(Str, Reason)] = [],
   new_codes: NewCodes = :allowed,
 ) -> Convention fails DeclarationError {
+  claim if succeeds { result.width == width and result.has_just(codes) }
+
   names = Set.of(valid.map(name => Text(name.trim())))
   Convention { values: :categories(names), width, new_codes }.with_codes(codes)
 }
@@ -82,13 +86,31 @@ pub fn Convention.categories(
 // A field in which any text may be a real value, so no code can be chosen for it.
 pub fn Convention.free_text(width: Width? = none, codes: [(Str, Reason)] = []) -> Convention
     fails DeclarationError {
+  claim if succeeds { result.width == width and result.has_just(codes) }
+
   Convention { values: :any_text, width, new_codes: :forbidden }.with_codes(codes)
 }
 
 fn Convention.with_codes(take self, codes: [(Str, Reason)]) -> Convention fails DeclarationError {
+  require @declared.is_empty() and @code_ranges.is_empty()
+  claim if succeeds { result.width == old @width and result.has_just(codes) }
+
   var convention = self
-  for (code, reason) in codes { convention.declare(code, reason) }
+  for index, (code, reason) in codes {
+    invariant convention.width == old @width and convention.code_ranges.is_empty()
+    invariant convention.has_just(codes[..index])
+
+    convention.declare(code, reason)
+  }
+
   convention
+}
+
+// Whether each of these codes is read as its reason, and nothing else is read as absent.
+spec fn Convention.has_just(self, codes: [(Str, Reason)]) -> Bool {
+  (every entry in codes { @reason_for(entry.0) == entry.1 }) and every text: Text {
+    @reason_for(text) is none or any entry in codes { @is_same(entry.0, text) }
+  }
 }
 
 fn parse_range(low: Str?, high: Str?) -> Range fails DeclarationError {
@@ -126,6 +148,16 @@ pub fn Convention.declare(edit self, code: Str, reason: Reason) fails Declaratio
 // mean unknown. A single code that's declared inside the range keeps its own reason.
 pub fn Convention.declare_range(edit self, reason: Reason, low: Str? = none, high: Str? = none)
     fails DeclarationError {
+  claim if fails { identical(self, old self) }
+  claim every text: Text {
+    if @reason_for(text) != (old self).reason_for(text) {
+      (old self).reason_for(text) is none
+        and @reason_for(text) == reason
+        and @values.meaning(text) is :number(number)
+        and parse_range(low, high).has(number)
+    }
+  }
+
   if @values is not :numbers(_) { fail :range_in_text_field }
 
   range = parse_range(low, high)

@@ -23,8 +23,16 @@ pub type Cell = value(Text) | absent(Reason)
 
 // The order is fixed, so that sorting a file's rows doesn't change the codes that it gets.
 pub fn reasons_in(cells: [Cell]) -> List<Reason> {
+  claim every cell in cells {
+    if cell is :absent(reason) { result.has(reason) }
+  }
+
   var found = Set<Reason>()
-  for cell in cells {
+  for index, cell in cells {
+    invariant every seen in cells[..index] {
+      if seen is :absent(reason) { found.has(reason) }
+    }
+
     if cell is :absent(reason) { found.add(reason) }
   }
 

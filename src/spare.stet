@@ -28,11 +28,34 @@ pub fn nines(digits: Int) -> Int {
 
 // Returns the lowest numbers in the room that aren't taken, up to count of them.
 pub fn lowest_free(room: Span, taken: [Span], count: Size) -> List<Int> {
+  claim result.size <= count and every number in result { is_free(number, room, taken) }
+  claim every i in 0..result.size {
+    every j in 0..i { result[j] < result[i] }
+  }
+
+  claim if result.size < count {
+    every number in room.low..=room.high {
+      if is_free(number, room, taken) { result.has(number) }
+    }
+  }
+
   // In this order, one pass gets past a whole run of spans.
   rising = taken.sorted_by(span => span.low)
 
   var found = List<Int>(), next: Int = room.low
   while found.size < count and next <= room.high {
+    invariant room.low <= next and found.size <= count
+    invariant every number in found { number < next and is_free(number, room, taken) }
+    invariant every i in 0..found.size {
+      every j in 0..i { found[j] < found[i] }
+    }
+
+    invariant every number in room.low..next {
+      if is_free(number, room, taken) { found.has(number) }
+    }
+
+    decreases room.high - next
+
     after = skip_taken(next, rising)
     if after == next { found.push(next) }
     next = max(after, next + 1)
@@ -41,7 +64,17 @@ pub fn lowest_free(room: Span, taken: [Span], count: Size) -> List<Int> {
   found
 }
 
+spec fn is_free(number: Int, room: Span, taken: [Span]) -> Bool {
+  room.low <= number <= room.high and every span in taken { not span.low <= number <= span.high }
+}
+
+// Returns the end of a run of taken numbers that starts at from, or from itself if that's free.
 fn skip_taken(from: Int, taken: [Span]) -> Int {
+  claim result >= from and (result == from) == not taken.any(span => span.has(from))
+  claim every number in from..result {
+    any span in taken { span.has(number) }
+  }
+
   var next = from
   for span in taken {
     if span.has(next) { next = span.high + 1 }
@@ -51,12 +84,34 @@ fn skip_taken(from: Int, taken: [Span]) -> Int {
 }
 
 pub fn highest_free(room: Span, taken: [Span], count: Size) -> List<Int> {
+  claim result.size <= count and every number in result { is_free(number, room, taken) }
+  claim every i in 0..result.size {
+    every j in 0..i { result[j] > result[i] }
+  }
+
+  claim if result.size < count {
+    every number in room.low..=room.high {
+      if is_free(number, room, taken) { result.has(number) }
+    }
+  }
+
   lowest_free(room.mirrored(), taken.map(span => span.mirrored()), count).map(number => -number)
 }
 
 // Chooses count numbers in the room that are neither valid nor reserved, or all that there are. It
 // prefers a series that a reader will recognize, such as 999, 998, 997, and then -9, -8, -7.
 pub fn choose(room: Span, valid: [Span], reserved: [Span], count: Size) -> List<Int> {
+  claim result.size <= count and every number in result { is_free(number, room, valid + reserved) }
+  claim every i in 0..result.size {
+    every j in 0..i { result[j] != result[i] }
+  }
+
+  claim if result.size < count {
+    every number in room.low..=room.high {
+      if is_free(number, room, valid + reserved) { result.has(number) }
+    }
+  }
+
   taken = valid + reserved
   highest_valid = valid.map(span => span.high).max() else 0
   lowest_valid = valid.map(span => span.low).min() else 0

@@ -13,8 +13,19 @@ Suspect is Shown {
 // Lists the real values that look like codes, in the order that they first appear. This is a guess,
 // so it changes nothing, and they're read as real values until they're declared.
 pub fn Convention.suspects(self, column: [Text]) -> List<Suspect> {
+  claim every suspect in result {
+    suspect.first_index < column.size
+      and @read(column[suspect.first_index]) == :value(suspect.value)
+  }
+
   var found = Map<Meaning, Suspect>(), ordinary: Range? = none
   for index, text in column {
+    invariant every _, suspect in found {
+      suspect.first_index < column.size
+        and column[suspect.first_index] == suspect.value
+        and @reason_for(suspect.value) is none
+    }
+
     if @reason_for(text) is not none { continue }
 
     meaning = @values.meaning(text)

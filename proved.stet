@@ -1,0 +1,40 @@
+// The harms that must never happen, stated about a whole conversion. This file is only here for its
+// proofs, and the package's users can't import it.
+import ./missing { Convention, Plan, Reason }
+
+// Converts a column, and returns it with the convention that describes it.
+pub fn convert(source: Convention, column: [Text], target: Convention) -> (List<Text>, Convention) {
+  // Each cell means what it did: a value is still a value, and an absence has the same reason.
+  claim if succeeds {
+    result.0.size == column.size and every index, text in column {
+      result.1.reason_for(result.0[index]) == source.reason_for(text)
+    }
+  }
+
+  // Someone who knows only the target never takes a value for a code, or a code for a value.
+  claim if succeeds {
+    every index, written in result.0 {
+      target.fits(written)
+        and (target.is_valid(written) and target.read(written) is :value(_))
+          == (source.read(column[index]) is :value(_))
+    }
+  }
+
+  cells = source.read_all(column)
+  plan = Plan.new(target, missing.reasons_in(cells))
+  prove every cell in cells {
+    if cell is :absent(reason) {
+      plan.codes.get(reason) is some(code) and plan.convention.reason_for(code) == reason
+    }
+  }
+
+  (plan.write_all(cells), plan.convention)
+}
+
+pub fn codes_of(target: Convention, first: Reason, second: Reason) -> (Text, Text) {
+  // Two reasons never share a code unless the caller merges them.
+  claim if succeeds and first != second { result.0 != result.1 }
+
+  plan = Plan.new(target, [first, second])
+  (plan.write(:absent(first)), plan.write(:absent(second)))
+}
