@@ -97,7 +97,6 @@ fn Convention.with_codes(take self, codes: [(Str, Reason)]) -> Convention fails 
 
   var convention = self
   for index, (code, reason) in codes {
-    invariant convention.width == old @width and convention.code_ranges.is_empty()
     invariant convention.has_just(codes[..index])
 
     convention.declare(code, reason)

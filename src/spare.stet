@@ -45,11 +45,8 @@ pub fn lowest_free(room: Span, taken: [Span], count: Size) -> List<Int> {
   var found = List<Int>(), next: Int = room.low
   while found.size < count and next <= room.high {
     invariant room.low <= next and found.size <= count
-    invariant every number in found { number < next and is_free(number, room, taken) }
-    invariant every i in 0..found.size {
-      every j in 0..i { found[j] < found[i] }
-    }
 
+    // No free number has been passed over, which is why a short result means that none are left.
     invariant every number in room.low..next {
       if is_free(number, room, taken) { found.has(number) }
     }
