@@ -148,6 +148,14 @@ pub fn Convention.declare(edit self, code: Str, reason: Reason) fails Declaratio
 pub fn Convention.declare_range(edit self, reason: Reason, low: Str? = none, high: Str? = none)
     fails DeclarationError {
   claim if fails { identical(self, old self) }
+  claim if succeeds {
+    every text: Text {
+      if @values.meaning(text) is :number(number) and parse_range(low, high).has(number) {
+        @reason_for(text) is not none
+      }
+    }
+  }
+
   claim every text: Text {
     if @reason_for(text) != (old self).reason_for(text) {
       (old self).reason_for(text) is none

@@ -146,6 +146,12 @@ pub fn Plan.write_all(self, cells: [Cell]) -> List<Text> fails BadCell {
     result.size == cells.size and every index, cell in cells { @is_faithful(cell, result[index]) }
   }
 
+  claim if succeeds {
+    every index, cell in cells { result[index] == @write(cell) }
+  }
+
+  claim if every cell in cells { @write(cell) returns _ } { succeeds }
+
   var column = List<Text>()
   for index, cell in cells {
     column.push(@write(cell) catch problem { fail BadCell { index, problem } })
