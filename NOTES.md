@@ -16,3 +16,26 @@
    already mean something else.
 5. Only the codes that I declared are read as absent. A suspected code is flagged, and stays a real
    value.
+
+## Other rules
+- A chosen code has at most 15 digits, even in a wider field, because statistics programs hold
+  numbers as floats and could merge longer ones. Declared codes and real values have no such limit.
+- A blank or a fraction is never chosen as a code. It's written only if the target declares it.
+- If a reason has several codes, the first that was declared is written. If it has only a range, a
+  whole number from that range is written, outside the valid range where there is one.
+- A single code inside a declared range keeps its own reason. Two ranges with different reasons
+  can't overlap, one code can't have two reasons, and a code can't be wider than its field.
+- If codes are short, earlier reasons get them first. `reasons_in` gives the order unknown, refused,
+  not applicable, other reasons by name, and unspecified.
+- Writing even one reason as unspecified counts as a loss. A `Loss` has no remedy if the target has
+  no code for unspecified and no room for one.
+- Merges don't chain: if A is merged into B, and B into C, then A is written as B.
+- A width counts characters. Only ASCII whitespace counts as padding.
+- A number has a decimal point and no grouping, so `1,000` and `9,9` are text. So is one whose
+  exponent doesn't fit in 64 bits.
+- Blanks, common placeholders, strings of nines, 777 and the like, and programs' fill values are
+  suspected even inside the valid range. So is any text in a field of numbers. A listed category
+  never is.
+- A small code such as 9, 77 or -1 is suspected only outside the valid range, or, where that end is
+  open, beyond the column's ordinary numbers. Zero and other negative numbers are suspected where
+  the field has no such values.
