@@ -65,7 +65,21 @@ pub fn Convention.numbers(
   codes: [(Str, Reason)] = [],
   new_codes: NewCodes = :allowed,
 ) -> Convention fails DeclarationError {
-  claim if succeeds { result.width == width and result.has_just(codes) }
+  claim if succeeds { result.was_given(width, codes, new_codes) }
+  claim if succeeds {
+    every text: Text { result.is_valid(text) == lies_between(text, low, high) }
+  }
+
+  // Two cells are the same if they're the same number, or else the same text.
+  claim if succeeds {
+    every a: Text {
+      every b: Text {
+        result.is_same(a, b)
+          == (a.trim() == b.trim()
+            or (Number.parse(a.trim()) is some(number) and Number.parse(b.trim()) == number))
+      }
+    }
+  }
 
   Convention { values: :numbers(parse_range(low, high)), width, new_codes }.with_codes(codes)
 }
@@ -77,7 +91,15 @@ pub fn Convention.categories(
   codes: [(Str, Reason)] = [],
   new_codes: NewCodes = :allowed,
 ) -> Convention fails DeclarationError {
-  claim if succeeds { result.width == width and result.has_just(codes) }
+  claim if succeeds {
+    result.was_given(width, codes, new_codes) and result.compares_text()
+  }
+
+  claim if succeeds {
+    every text: Text {
+      result.is_valid(text) == any name in valid { name.trim() == text.trim() }
+    }
+  }
 
   names = Set.of(valid.map(name => Text(name.trim())))
   Convention { values: :categories(names), width, new_codes }.with_codes(codes)
@@ -86,14 +108,20 @@ pub fn Convention.categories(
 // A field in which any text may be a real value, so no code can be chosen for it.
 pub fn Convention.free_text(width: Width? = none, codes: [(Str, Reason)] = []) -> Convention
     fails DeclarationError {
-  claim if succeeds { result.width == width and result.has_just(codes) }
+  claim if succeeds {
+    result.was_given(width, codes, :forbidden) and result.compares_text()
+  }
+
+  claim if succeeds {
+    every text: Text { result.is_valid(text) }
+  }
 
   Convention { values: :any_text, width, new_codes: :forbidden }.with_codes(codes)
 }
 
 fn Convention.with_codes(take self, codes: [(Str, Reason)]) -> Convention fails DeclarationError {
   require @declared.is_empty() and @code_ranges.is_empty()
-  claim if succeeds { result.width == old @width and result.has_just(codes) }
+  claim if succeeds { result.is_like(old self) and result.has_just(codes) }
 
   var convention = self
   for index, (code, reason) in codes {
@@ -103,6 +131,37 @@ fn Convention.with_codes(take self, codes: [(Str, Reason)]) -> Convention fails 
   }
 
   convention
+}
+
+spec fn Convention.was_given(
+  self,
+  width: Width?,
+  codes: [(Str, Reason)],
+  new_codes: NewCodes,
+) -> Bool {
+  @width == width and @new_codes == new_codes and @has_just(codes)
+}
+
+// Whether two conventions differ at most in their codes.
+internal spec fn Convention.is_like(self, other: Convention) -> Bool {
+  identical(@values, other.values) and @width == other.width and @new_codes == other.new_codes
+}
+
+spec fn Convention.compares_text(self) -> Bool {
+  every a: Text {
+    every b: Text { @is_same(a, b) == (a.trim() == b.trim()) }
+  }
+}
+
+// Whether a cell is a number from low to high, with the ends as the user wrote them.
+spec fn lies_between(text: Str, low: Str?, high: Str?) -> Bool {
+  Number.parse(text.trim()) is some(number)
+    and (if low is some(end) {
+      Number.parse(end.trim()) is some(first) and not number.is_below(first)
+    })
+    and (if high is some(end) {
+      Number.parse(end.trim()) is some(last) and not last.is_below(number)
+    })
 }
 
 // Whether each of these codes is read as its reason, and nothing else is read as absent.
@@ -128,7 +187,7 @@ fn parse_end(end: Str?) -> Number? fails DeclarationError {
 pub fn Convention.declare(edit self, code: Str, reason: Reason) fails DeclarationError {
   claim if succeeds { @reason_for(code) == reason } else { identical(self, old self) }
   claim if (old self).fits(code) and (old self).reason_for(code) is none { succeeds }
-  claim identical(@values, old @values) and @width == old @width
+  claim @is_like(old self)
   claim every other: Text {
     @is_same(other, code) or @reason_for(other) == (old self).reason_for(other)
   }
@@ -148,20 +207,17 @@ pub fn Convention.declare(edit self, code: Str, reason: Reason) fails Declaratio
 pub fn Convention.declare_range(edit self, reason: Reason, low: Str? = none, high: Str? = none)
     fails DeclarationError {
   claim if fails { identical(self, old self) }
+  claim @is_like(old self)
+
+  // A number in the range gets its reason, unless it was a code already. Nothing else changes.
   claim if succeeds {
     every text: Text {
-      if @values.meaning(text) is :number(number) and parse_range(low, high).has(number) {
-        @reason_for(text) is not none
-      }
-    }
-  }
-
-  claim every text: Text {
-    if @reason_for(text) != (old self).reason_for(text) {
-      (old self).reason_for(text) is none
-        and @reason_for(text) == reason
-        and @values.meaning(text) is :number(number)
-        and parse_range(low, high).has(number)
+      @reason_for(text)
+        == if (old self).reason_for(text) is none and lies_between(text, low, high) {
+          some(reason)
+        } else {
+          (old self).reason_for(text)
+        }
     }
   }
 

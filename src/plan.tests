@@ -111,6 +111,7 @@ test "no code is chosen where none is safe or allowed" {
     Convention.numbers("0", "9", width: 1),
     Convention.numbers("0", "99", width: 2, new_codes: :unsigned),
     Convention.numbers("0", "5", new_codes: :forbidden),
+    Convention.categories(["M", "F"], new_codes: :forbidden),
   )
 
   expect Plan.new(target, [:refused]) fails Loss { reasons: [:refused], remedy: none }
