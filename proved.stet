@@ -31,6 +31,21 @@ pub fn convert(source: Convention, column: [Text], target: Convention) -> (List<
   (plan.write_all(cells), plan.convention)
 }
 
+// Plans from the source's declaration, as a user does to get the same codes for every file.
+pub fn plan_for_all(source: Convention, target: Convention) -> Plan {
+  // No file can then hold an absence that the plan can't write.
+  claim if succeeds {
+    every text: Text {
+      if source.read(text) is :absent(reason) {
+        result.write(:absent(reason)) returns code
+          and result.convention.read(code) == :absent(reason)
+      }
+    }
+  }
+
+  Plan.new(target, source.reasons())
+}
+
 pub fn codes_of(target: Convention, first: Reason, second: Reason) -> (Text, Text) {
   // Two reasons never share a code unless the caller merges them.
   claim if succeeds and first != second { result.0 != result.1 }

@@ -235,6 +235,16 @@ pub fn Convention.declare_range(edit self, reason: Reason, low: Str? = none, hig
 
 // Lists the reasons that a cell of this field can be read as.
 pub fn Convention.reasons(self) -> List<Reason> {
+  claim every text: Text {
+    if @read(text) is :absent(reason) { result.has(reason) }
+  }
+
+  // A reason that wasn't declared, or a repeat, would use up one of a target's codes.
+  claim result.all_distinct(reason => reason) and every reason in result {
+    (any _, code in @declared { code.reason == reason })
+      or any codes in @code_ranges { codes.reason == reason }
+  }
+
   Set.of(@codes().map(code => code.reason) + @code_ranges.map(codes => codes.reason)).keys()
 }
 

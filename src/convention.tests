@@ -84,6 +84,15 @@ test "ranges may overlap only if they have the same reason" {
   expect field.reasons() == [:unknown]
 }
 
+test "a field lists the reasons of its single codes, and then those of all its ranges" {
+  var field = Convention.numbers(codes: [("9", :refused), ("8", :unknown), ("7", :refused)])
+  field.declare_range(:not_applicable, high: "-1")
+  field.declare_range(:unknown, "90", "99")
+  field.declare_range(:other("lost"), "990", "999")
+  field.declare_range(:unspecified, low: "9990")
+  expect field.reasons() == [:refused, :unknown, :not_applicable, :other("lost"), :unspecified]
+}
+
 test "a field of text has no ranges" {
   var field = Convention.free_text()
   expect field.declare_range(:unknown, "1", "9") fails :range_in_text_field
