@@ -27,16 +27,34 @@ pub fn reasons_in(cells: [Cell]) -> List<Reason> {
     if cell is :absent(reason) { result.has(reason) }
   }
 
+  claim every reason in result { cells.has(:absent(reason)) }
+  claim every i in 0..result.size {
+    every j in 0..i { comes_before(result[j], result[i]) }
+  }
+
   var found = Set<Reason>()
   for index, cell in cells {
     invariant every seen in cells[..index] {
       if seen is :absent(reason) { found.has(reason) }
     }
 
+    invariant every reason in found { cells.has(:absent(reason)) }
+
     if cell is :absent(reason) { found.add(reason) }
   }
 
   found.keys().sorted_by(reason => (reason.rank(), "{reason}"))
+}
+
+// When codes are short, the earlier of two reasons gets one first.
+spec fn comes_before(first: Reason, second: Reason) -> Bool {
+  match first {
+    :unknown => second is not :unknown
+    :refused => second is :not_applicable | :other(_) | :unspecified
+    :not_applicable => second is :other(_) | :unspecified
+    :other(name) => second is :unspecified or (second is :other(later) and name < later)
+    :unspecified => false
+  }
 }
 
 fn Reason.rank(self) -> Int {

@@ -1,6 +1,8 @@
 test "the reasons in a column don't depend on the order of its rows" {
   cells: List<Cell> = [
+    :absent(:unspecified),
     :absent(:other("b")),
+    :absent(:not_applicable),
     :absent(:refused),
     :value("1"),
     :absent(:other("a")),
@@ -8,5 +10,6 @@ test "the reasons in a column don't depend on the order of its rows" {
     :absent(:refused),
   ]
 
-  expect reasons_in(each(cells, cells.reversed())) == [:unknown, :refused, :other("a"), :other("b")]
+  expect reasons_in(each(cells, cells.reversed()))
+    == [:unknown, :refused, :not_applicable, :other("a"), :other("b"), :unspecified]
 }
