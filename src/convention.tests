@@ -153,3 +153,37 @@ test "a suspect is a real value from the column" (column: List<Text>) {
     expect field.read(column[suspect.first_index]) == :value(suspect.value)
   }
 }
+
+// Cells of a field of ages. Those that have the same value are spellings of one another.
+table Sample     | text: Str | value: Str | clue: Clue? {
+  age            | "42"      | "42"       | none
+  oldest         | "120"     | "120"      | none
+  small          | "9"       | "9"        | none
+  code           | "999.0"   | "999"      | none
+  nines          | "998"     | "998"      | :nines
+  padded_nines   | " 0998"   | "998"      | :nines
+  float_nines    | "9.98e2"  | "998"      | :nines
+  fill           | "32767"   | "32767"    | :fill_value
+  float_fill     | "32767."  | "32767"    | :fill_value
+  negative       | "-3"      | "-3"       | :stray_number
+  float_negative | "-3.0"    | "-3"       | :stray_number
+  empty          | ""        | ""         | :blank
+  spaces         | "  "      | ""         | :blank
+}
+
+test "a suspect is listed once, with its first cell and a count of them all" (cells: List<Sample>) {
+  var expected = List<Suspect>()
+  for index, cell in cells {
+    if cell.clue is some(clue) and not cells[..index].any(earlier => earlier.value == cell.value) {
+      count = cells.count(other => other.value == cell.value)
+      expected.push(Suspect { value: cell.text, clue, first_index: index, count })
+    }
+  }
+
+  expect ages().suspects(cells.map(cell => Text(cell.text))) == expected
+}
+
+test "a suspect's count has no limit" {
+  expect ages().suspects(List.filled(70_000, Text("998"))).map(suspect => "{suspect}")
+    == [`"998" is a string of nines (70,000 cells)`]
+}

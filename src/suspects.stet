@@ -18,12 +18,33 @@ pub fn Convention.suspects(self, column: [Text]) -> List<Suspect> {
       and @read(column[suspect.first_index]) == :value(suspect.value)
   }
 
+  // Every later cell that's the same value is counted, and isn't listed again.
+  claim every suspect in result {
+    suspect.first_index < column.size
+      and suspect.count == @occurrences(suspect.value, column[suspect.first_index..])
+  }
+
+  claim every i in 0..result.size {
+    every j in 0..i {
+      result[j].first_index < result[i].first_index
+        and not @is_same(result[j].value, result[i].value)
+    }
+  }
+
   var found = Map<Meaning, Suspect>(), ordinary: Range? = none
   for index, text in column {
-    invariant every _, suspect in found {
-      suspect.first_index < column.size
+    invariant every meaning, suspect in found {
+      suspect.first_index < index
+        and @values.meaning(suspect.value) == meaning
+        and suspect.count == @occurrences(suspect.value, column[suspect.first_index..index])
         and column[suspect.first_index] == suspect.value
         and @reason_for(suspect.value) is none
+    }
+
+    invariant every i in 0..found.size {
+      every j in 0..i {
+        found.values()[j].first_index < found.values()[i].first_index
+      }
     }
 
     if @reason_for(text) is not none { continue }
@@ -41,6 +62,10 @@ pub fn Convention.suspects(self, column: [Text]) -> List<Suspect> {
   // Whether a number lies apart is only known once the whole column has been seen.
   found.values()
     .filter(suspect => suspect.clue != :stray_number or @lies_apart(suspect.value.trim(), ordinary))
+}
+
+spec fn Convention.occurrences(self, value: Str, column: [Text]) -> Int {
+  column.count(text => @is_same(text, value))
 }
 
 // Judges one cell by itself.
