@@ -311,14 +311,15 @@ internal fn Convention.is_same(self, a: Str, b: Str) -> Bool {
 internal fn Convention.fitted(self, text: Str) -> Text? {
   claim if result is some(short) { @fits(short) and @is_same(short, text) }
   claim if @fits(text) { result == text }
+  claim if @fits(text.trim()) { result is not none }
 
   if @fits(text) { return text }
 
-  short = match @values.meaning(text) {
-    :number(number) => try number.plain_text(text.size)
-    :word(word) => word
+  if @values.meaning(text) is :number(number) and number.plain_text(text.size) is some(plain) {
+    if not @is_same(plain, text) { panic("a shorter spelling has to be the same value") }
+    if @fits(plain) { return plain }
   }
 
-  if not @is_same(short, text) { panic("a shorter spelling has to be the same value") }
-  if @fits(short) { short } else { none }
+  // A number's own spelling can be the shorter one, as with .5 and 1e9.
+  if @fits(text.trim()) { text.trim() } else { none }
 }

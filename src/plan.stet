@@ -125,9 +125,9 @@ pub fn Plan.write(self, cell: Cell) -> Text fails Problem {
   claim if cell is :absent(reason) { fails == not @codes.has(reason) }
   claim if cell is :value(value)
       and @convention.read(value) is :value(_)
-      and @convention.is_valid(value)
-      and @convention.fits(value) {
-    succeeds and result == value
+      and @convention.is_valid(value) {
+    (if @convention.fits(value) { succeeds and result == value })
+      and if @convention.fits(value.trim()) { succeeds }
   }
 
   match cell {

@@ -41,6 +41,11 @@ test "a value loses its padding to fit, and nothing else" {
   expect text_plan.write(:value("042")) fails :too_wide("042")
 }
 
+test "a padded number keeps its own spelling if the plain one is too wide" {
+  expect Plan.new(Convention.numbers(width: 2), []).write(:value(" .5")) == ".5"
+  expect Plan.new(Convention.numbers(width: 3), []).write(:value("1e9 ")) == "1e9"
+}
+
 test "a number with an exponent is spelled out if only that fits" {
   plan = Plan.new(Convention.numbers(width: 4), [])
   expect plan.write(:value("1.0e3")) == "1000"
