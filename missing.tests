@@ -1,67 +1,104 @@
-// Compares exports with a model that works on plain Ints, and tries every number that fits.
-
-type Small = Int where -12 <= it <= 102
-type Narrow = Int where 1 <= it <= 2
-type Pick = Int where 0 <= it <= 4
+// Compares declarations, reading and exports with the model in model.tests.
+import ./model { Declaration, Ends, Model, Spelling, Token, Values, spelled, whole }
 
 const reasons: List<Reason> = [:unknown, :refused, :not_applicable, :other("lost"), :unspecified]
 
-data Model { low: Int, high: Int, width: Width, new_codes: NewCodes, codes: Map<Int, Reason> }
+// A model, and the convention that was given the same declarations.
+data Field { model: Model, convention: Convention }
 
-fn Model.fits(self, number: Int) -> Bool { "{number}".size <= @width }
-
-fn Model.is_real(self, number: Int) -> Bool {
-  @low <= number <= @high and @fits(number) and not @codes.has(number)
+fn Field.new(take model: Model, declarations: [Declaration] = []) -> Field {
+  var convention = model.blank_convention(), declared = model
+  for declaration in declarations { declared.declare(edit convention, declaration) }
+  Field { model: declared, convention }
 }
 
-fn Model.spare_numbers(self) -> List<Int> {
-  var spare = List<Int>()
-  for number in -99..=999 {
-    is_allowed = @new_codes == :allowed or (@new_codes == :unsigned and number >= 0)
-    is_outside = number < @low or number > @high
-    if is_allowed and is_outside and @fits(number) and not @codes.has(number) { spare.push(number) }
-  }
+// Returns the cells that are worth trying in a field: some words, the small whole numbers, and the
+// numbers around each one that it declares.
+fn Field.probes(self) -> List<Token> {
+  var tokens = @model.codes.map(code => code.0), ends = @model.ranges.map(range => range.0)
+  if @model.values is :categories(names) { tokens.extend(names) }
+  if @model.values is :numbers(valid) { ends.push(valid) }
 
-  spare
-}
-
-fn Model.convention(self) -> Convention {
-  var target = Convention.numbers("{@low}", "{@high}", @width, new_codes: @new_codes)
-  for number, reason in @codes { target.declare("{number}", reason) }
-  target
-}
-
-// Checks the plan's codes, and every real value in and around the field.
-fn Model.expect_safe(self, plan: Plan, wanted: [Reason], merges: Merges) {
-  for reason in wanted {
-    meant = merges.get(reason) else reason
-    code = plan.write(:absent(reason))
-    number = code.to_int() else panic("a code is a whole number")
-    expect plan.convention.read(code) == :absent(meant)
-    if @codes.values().has(meant) {
-      expect @codes.get(number) == meant
-    } else {
-      expect @spare_numbers().has(number)
+  marks = tokens.filter_map(token => token.tenths)
+    + ends.filter_map(end => end.low)
+    + ends.filter_map(end => end.high)
+  for mark in marks {
+    for tenths in mark - 1..=mark + 1 {
+      tokens.append(Spelling.all.map(spelling => spelled(tenths, spelling)))
     }
   }
 
-  for number in -12..=102 {
-    written = some(plan.write(:value("{number}.00"))) catch _ { none }
-    expect written == if @is_real(number) { some("{number}") } else { none }
-    if written is some(text) { expect plan.convention.read(text) == :value(text) }
+  tokens.append(Word.all.map(word => Token { bare: word.text }))
+  tokens.append(tokens.map(token => Token { ..token, is_padded: not token.is_padded }))
+  for number in -12..=102 { tokens.push(spelled(number * 10, :zeros_behind)) }
+  tokens
+}
+
+// Checks each of a plan's codes, and returns the model with those that are new.
+fn Field.expect_codes(self, plan: Plan, wanted: [Reason], merges: Merges) -> Model {
+  var planned = copy @model
+  for reason in wanted {
+    meant = merges.get(reason) else reason
+    code = plan.write(:absent(reason))
+    expect plan.convention.read(code) == :absent(meant)
+
+    if planned.codes.first_where(single => single.1 == meant) is some(single) {
+      expect code == single.0.text()
+      continue
+    }
+
+    token = whole(code.to_int() else panic("a code that isn't declared singly is a whole number"))
+    expect code == token.bare and @model.fits(code) and code.trim_prefix("-").size <= 15
+
+    from_ranges = @model.own_codes(meant)
+    if from_ranges.is_empty() {
+      expect planned.is_spare(token)
+      planned.codes.push((token, meant))
+    } else {
+      expect @model.reason_for(token) == meant
+      expect @model.is_valid(token) == from_ranges.all(other => @model.is_valid(other))
+    }
+  }
+
+  planned
+}
+
+// Checks a plan's codes, and what it does with real values.
+fn Field.expect_safe(self, plan: Plan, wanted: [Reason], merges: Merges) {
+  planned = @expect_codes(plan, wanted, merges)
+  for token in @probes() + planned.codes.map(code => code.0) {
+    text = token.text()
+    if planned.reason_for(token) is not none {
+      expect plan.write(:value(text)) fails :is_a_code(text)
+    } else if not planned.is_valid(token) {
+      expect plan.write(:value(text)) fails :not_valid(text)
+    } else if planned.fitted(token) is some(written) {
+      expect plan.write(:value(text)) == written
+      expect plan.convention.read(written) == :value(written)
+    } else {
+      expect plan.write(:value(text)) fails :too_wide(text)
+    }
   }
 }
 
-fn Model.expect_export(self, wanted: [Reason], merges: Merges) {
-  target = @convention()
-  meant = Set.of(wanted.map(reason => merges.get(reason) else reason))
-  uncoded = meant.count(reason => not @codes.values().has(reason))
-  spare = @spare_numbers().size
+fn Field.expect_export(self, wanted: [Reason], merges: Merges = Map()) {
+  meant = Set.of(wanted.map(reason => merges.get(reason) else reason)).keys()
+  uncoded = meant.filter(reason => @model.own_codes(reason).is_empty())
+  spare = @model.spare_count()
 
-  plan = Plan.new(target, wanted, merges) catch loss {
-    expect uncoded > spare
-    expect (loss.remedy is not none) == (spare > 0 or @codes.values().has(:unspecified))
-    remedy = loss.remedy else return
+  plan = Plan.new(@convention, wanted, merges) catch loss {
+    expect uncoded.size > spare
+
+    has_unspecified = not @model.own_codes(:unspecified).is_empty()
+    expect (loss.remedy is not none) == (spare > 0 or has_unspecified)
+    remedy = loss.remedy else {
+      expect loss.reasons == uncoded
+      return
+    }
+
+    // The last reasons are lost, and no more of them than have to be.
+    specific = uncoded.filter(reason => reason != :unspecified)
+    expect loss.reasons == specific[if has_unspecified { spare } else { spare - 1 }..]
 
     // The remedy gives up just the reasons that were reported.
     for reason in wanted {
@@ -70,35 +107,105 @@ fn Model.expect_export(self, wanted: [Reason], merges: Merges) {
         == if loss.reasons.has(before) { :unspecified } else { before }
     }
 
-    @expect_safe(Plan.new(target, wanted, remedy), wanted, remedy)
+    @expect_safe(Plan.new(@convention, wanted, remedy), wanted, remedy)
     return
   }
 
-  expect uncoded <= spare
+  expect uncoded.size <= spare
   @expect_safe(plan, wanted, merges)
 }
 
-test "an export agrees with the model" (
-  ends: (Small, Small),
-  width: Narrow,
+// Codes run short, and rounding matters, only where a width or a sign runs out. So most generated
+// numbers are within 3.5 of such an edge.
+table Edge          | at: Int {
+  zero              | 0
+  nine              | 9
+  ninety_nine       | 99
+  minus_nine        | -9
+  three_nines       | 999
+  minus_ninety_nine | -99
+}
+
+type Offset = Int where -35 <= it <= 35
+type Small = Int where -12 <= it <= 102
+type Point = near(Edge, Offset) | whole_near(Edge, Offset) | small(Small)
+
+fn Point.tenths(self) -> Int {
+  match self {
+    :near(edge, offset) => edge.at * 10 + offset
+    :whole_near(edge, offset) => (edge.at + offset / 10) * 10
+    :small(number) => number * 10
+  }
+}
+
+table Word | text: Str {
+  blank    | ""
+  upper    | "NA"
+  lower    | "na"
+  letter   | "M"
+}
+
+type DrawnToken = number(Point, Spelling, Bool) | word(Word, Bool)
+
+fn DrawnToken.token(self) -> Token {
+  match self {
+    :number(point, spelling, is_padded) => Token { ..spelled(point.tenths(), spelling), is_padded }
+    :word(word, is_padded) => Token { bare: word.text, is_padded }
+  }
+}
+
+type DrawnEnds = between(Point, Point) | at_least(Point) | at_most(Point) | unbounded
+
+fn DrawnEnds.ends(self) -> Ends {
+  match self {
+    :between(a, b) => Ends { low: min(a.tenths(), b.tenths()), high: max(a.tenths(), b.tenths()) }
+    :at_least(low) => Ends { low: low.tenths(), high: none }
+    :at_most(high) => Ends { low: none, high: high.tenths() }
+    :unbounded => Ends { low: none, high: none }
+  }
+}
+
+type Pick = Int where 0 <= it <= 4
+type Narrow = Int where 1 <= it <= 5
+type DrawnValues = numbers(DrawnEnds) | categories(List<DrawnToken>) | free_text
+type DrawnDeclaration = single(DrawnToken, Pick) | range(DrawnEnds, Pick)
+
+data DrawnField {
+  values: DrawnValues,
+  width: Narrow?,
   new_codes: NewCodes,
-  codes: List<(Small, Pick)>,
+  declarations: List<DrawnDeclaration>,
+}
+
+fn DrawnField.field(self) -> Field {
+  values: Values = match @values {
+    :numbers(drawn) => :numbers(drawn.ends())
+    :categories(names) => :categories(names.map(name => name.token()))
+    :free_text => :free_text
+  }
+
+  declarations = @declarations.map(declaration => match declaration {
+    :single(code, pick) => Declaration.single(code.token(), reasons[pick])
+    :range(drawn, pick) => Declaration.range(drawn.ends(), reasons[pick])
+  })
+
+  Field.new(Model { values, width: @width, new_codes: @new_codes }, declarations)
+}
+
+test "declaring and reading agree with the model" (drawn: DrawnField) {
+  field = drawn.field()
+  for token in field.probes() {
+    expect field.convention.is_valid(token.text()) == field.model.is_valid(token)
+    expect field.convention.reason_for(token.text()) == field.model.reason_for(token)
+  }
+}
+
+test "an export agrees with the model" (
+  drawn: DrawnField,
   wanted: List<Pick>,
   merges: List<(Pick, Pick)>,
 ) {
-  var model = Model {
-    low: min(ends.0, ends.1),
-    high: max(ends.0, ends.1),
-    width,
-    new_codes,
-    codes: Map(),
-  }
-
-  for (number, pick) in codes {
-    if model.fits(number) { model.codes[number] = reasons[pick] }
-  }
-
-  model.expect_export(
+  drawn.field().expect_export(
     wanted.map(pick => reasons[pick]),
     Map.of(merges, ((from, to)) => (reasons[from], reasons[to])),
   )
@@ -108,12 +215,11 @@ test "an export agrees with the model" (
 test "every field of one digit agrees with the model" {
   for low in 0..=9 {
     for high in low..=9 {
+      model = Model { values: :numbers(Ends { low: low * 10, high: high * 10 }), width: 1 }
       for count in 1..=reasons.size {
+        Field.new(model).expect_export(reasons[..count])
         for declared in [Reason.unknown, Reason.unspecified] {
-          var model = Model { low, high, width: 1, new_codes: :allowed, codes: Map() }
-          model.expect_export(reasons[..count], Map())
-          model.codes[9] = declared
-          model.expect_export(reasons[..count], Map())
+          Field.new(model, [:single(whole(9), declared)]).expect_export(reasons[..count])
         }
       }
     }
