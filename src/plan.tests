@@ -109,6 +109,24 @@ test "a reason with only a range is written as a number from it" {
   expect Plan.new(any_number, [:unknown]).codes.values() == ["990"]
 }
 
+test "the whole number just past a fractional end is spare" {
+  expect codes_for(Convention.numbers("0.5", "7.5", width: 1)) == ["9", "8", "0"]
+  expect codes_for(Convention.numbers("-6.5", "99", width: 2)) == ["-9", "-8", "-7"]
+}
+
+test "chosen codes avoid a code that's padded with spaces" {
+  target = Convention.numbers("1", "5", width: 2, codes: [(" 9", :unspecified)])
+  expect codes_for(target) == ["8", "7", "6"]
+}
+
+test "a later range is used if the first has no whole number that fits" {
+  var target = Convention.numbers("1", "5", width: 1, new_codes: :forbidden)
+  target.declare_range(:unknown, "990", "999")
+  target.declare_range(:unknown, "6.2", "6.8")
+  target.declare_range(:unknown, "7.5", "8.5")
+  expect Plan.new(target, [:unknown]).codes.values() == ["8"]
+}
+
 test "no code is chosen where none is safe or allowed" {
   target = each(
     Convention.numbers(),
@@ -160,4 +178,21 @@ test "a remedy keeps the caller's merges, unless they lead to a lost reason" {
   reasons: List<Reason> = [:refused, :other("skipped")]
   remedy = loss_of(target, reasons, merges).remedy else panic("a blank is unspecified")
   expect Plan.new(target, reasons, remedy).codes.values() == ["DK", ""]
+}
+
+fn refusal_of(plan: Plan, cell: Cell) -> Text {
+  _ = plan.write_all([:value("1"), cell]) catch bad { return "{bad}" }
+  panic("the cell should have been refused")
+}
+
+test "a refusal says which cell it was, and why" {
+  plan = Plan.new(Convention.numbers(low: "0", width: 2, codes: [("99", :unknown)]), [:unknown])
+  expect refusal_of(plan, :value("99"))
+    == `at index 1, the real value "99" would be read as a code for absence`
+  expect refusal_of(plan, :value("-1"))
+    == `at index 1, the real value "-1" isn't valid in the target`
+  expect refusal_of(plan, :value("100"))
+    == `at index 1, the real value "100" is too wide for the target`
+  expect refusal_of(plan, :absent(:refused))
+    == "at index 1, the plan wasn't made for the reason refused"
 }
