@@ -59,11 +59,29 @@ fn Convention.is_spare(self, code: Str) -> Bool {
 
 // The whole numbers that fit the width. A minus sign takes up a character.
 fn Convention.room(self) -> Span {
+  claim -spare.beyond_codes < result.low and result.high < spare.beyond_codes
+  claim every number: CodeNumber { result.has(number) == @fits("{number}") } by {
+    @judges_whole(number)
+  }
+
   width = @width else (spare.max_digits + 1)
+  prove pow10(15) == spare.beyond_codes by { unfold pow10(15) 16 }
+  proof pow10_grows(min(width, 15), 15)
+  proof pow10_grows(min(width - 1, 15), 15)
+  proof pow10_grows(min(width, 15), width)
+  proof pow10_grows(min(width - 1, 15), width - 1)
   Span { low: -spare.nines(width - 1), high: spare.nines(width) }
 }
 
 fn Convention.valid_spans(self) -> List<Span> {
+  claim every number: CodeNumber {
+    covers(result, number) == match @values {
+      :numbers(range) => range.has_whole(number)
+      :categories(names) => any name in names { spells(name, number) }
+      :any_text => true
+    }
+  }
+
   match @values {
     :numbers(range) => [span_of(range)]
     :categories(names) => number_spans(names.keys())
@@ -73,6 +91,10 @@ fn Convention.valid_spans(self) -> List<Span> {
 
 // Even in a field of text, 09 takes up 9, since a spreadsheet would make them the same.
 fn number_spans(texts: [Text]) -> List<Span> {
+  claim every number: CodeNumber {
+    covers(result, number) == any text in texts { spells(text, number) }
+  }
+
   texts
     .filter_map(text => Number.parse(text.trim()))
     .map(number => span_of(Range { low: number, high: number }))
@@ -80,9 +102,20 @@ fn number_spans(texts: [Text]) -> List<Span> {
 
 // The whole numbers in a range.
 fn span_of(range: Range) -> Span {
+  claim every number: CodeNumber { result.has(number) == range.has_whole(number) }
+
   limit = spare.beyond_codes
   Span {
     low: range.low.map(low => low.ceiling_within(limit)) else -limit,
     high: range.high.map(high => high.floor_within(limit)) else limit,
   }
+}
+
+spec fn covers(spans: [Span], number: Int) -> Bool {
+  any span in spans { span.low <= number <= span.high }
+}
+
+// Whether a text is a way to write a whole number, as 09 and 9.0 are for 9.
+spec fn spells(text: Str, number: Int) -> Bool {
+  Number.parse(text.trim()) is some(parsed) and parsed.equals(number)
 }

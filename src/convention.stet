@@ -1,10 +1,10 @@
 // What one field's cells mean: which real values it can hold, and which codes stand for absence.
-part choosing, suspects
+part choosing, suspects, proofs/choosing
 
 import ./number { Number, Range }
 import ./reason { Cell, Reason }
 import ./shapes { Clue }
-import ./spare { Span, Whole }
+import ./spare { CodeNumber, Span }
 
 // A number of characters.
 pub type Width = Int where it >= 1
@@ -25,6 +25,7 @@ pub type Convention {
   claim every meaning, code in @declared {
     @values.meaning(code.text) == meaning and fits_width(code.text, @width)
   }
+  claim @values is :numbers(_) or @code_ranges.is_empty()
 
 data CodeRange { range: Range, reason: Reason }
 

@@ -21,6 +21,13 @@ pub spec fn Number.equals(self, value: Int) -> Bool {
   not @has_fraction() and @sign * @whole_size() == value
 }
 
+pub proof fn Number.is_the_only(self, value: Int, other: Number) {
+  require @equals(value)
+  claim other.equals(value) == (other == self)
+
+  order_with_whole(self, value, other)
+}
+
 pub spec fn Number.floor(self) -> Int {
   if @sign >= 0 { @whole_size() } else { -@whole_size() - Int(@has_fraction()) }
 }

@@ -6,6 +6,9 @@ pub const max_digits = 15
 // No code is this far from zero, so a bound that's further out can be moved here.
 pub const beyond_codes = 1_000_000_000_000_000
 
+// The numbers that are short enough to be codes.
+pub type CodeNumber = Int where -beyond_codes < it < beyond_codes
+
 pub type Whole = Int where -beyond_codes <= it <= beyond_codes
 
 // The whole numbers from low to high. It's empty if high is below low.
@@ -21,8 +24,15 @@ fn Span.mirrored(self) -> Span { Span { low: -@high, high: -@low } }
 
 // Returns the largest number that has this many digits, or the largest code.
 pub fn nines(digits: Int) -> Int {
+  claim result == pow10(min(digits, max_digits)) - 1
+
   var number = 0
-  for _ in 0..min(digits, max_digits) { number = number * 10 + 9 }
+  for done in 0..min(digits, max_digits) {
+    invariant number == pow10(done) - 1
+
+    number = number * 10 + 9
+  }
+
   number
 }
 
