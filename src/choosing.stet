@@ -35,8 +35,14 @@ fn Convention.first_free(self, ranges: [Range], taken: [Span]) -> Int? {
 }
 
 // Chooses up to count new codes. It returns fewer only if the field has no more.
-internal fn Convention.spare_codes(self, count: Size) -> List<Text> {
-  claim every code in result { @is_spare(code) }
+internal fn Convention.spare_numbers(self, count: Size) -> List<Int> {
+  claim result.size <= count and result.all_distinct(number => number)
+  claim every number in result { @may_choose(number) }
+  claim if result.size < count {
+    every number: CodeNumber {
+      if @may_choose(number) { result.has(number) }
+    }
+  }
 
   room = match @new_codes {
     :allowed => @room()
@@ -44,17 +50,31 @@ internal fn Convention.spare_codes(self, count: Size) -> List<Text> {
     :forbidden => return []
   }
 
-  reserved =
-    number_spans(@codes().map(code => code.text)) + @code_ranges.map(codes => span_of(codes.range))
-  codes = spare.choose(room, @valid_spans(), reserved, count).map(number => "{number}")
+  valid = @valid_spans()
+  singles = number_spans(@codes().map(code => code.text))
+  ranges = @code_ranges.map(codes => span_of(codes.range))
+  prove every number: CodeNumber {
+    @may_choose(number) == (room.has(number) and not covers(valid + (singles + ranges), number))
+  } by {
+    @judges_whole(number)
+    prove covers(singles, number) == any _, code in @declared { spells(code.text, number) }
+    prove covers(ranges, number) == any codes in @code_ranges { codes.range.has_whole(number) }
+    prove covers(valid + (singles + ranges), number)
+      == (covers(valid, number) or covers(singles, number) or covers(ranges, number))
+  }
 
-  // The search works on spans of whole numbers, so its answer is checked against the field itself.
-  if not codes.all(code => @is_spare(code)) { panic("a chosen code has to be spare") }
-  codes
+  spare.choose(room, valid, singles + ranges, count)
 }
 
-fn Convention.is_spare(self, code: Str) -> Bool {
-  @fits(code) and not @is_valid(code) and @reason_for(code) is none
+// Whether a number is safe as a new code, and the field allows it.
+internal spec fn Convention.may_choose(self, number: Int) -> Bool {
+  -spare.beyond_codes < number < spare.beyond_codes
+    and (@new_codes == :allowed or (@new_codes == :unsigned and number >= 0))
+    and @fits("{number}")
+    and not @is_valid("{number}")
+    and @reason_for("{number}") is none
+    and not (any _, code in @declared { spells(code.text, number) })
+    and not (@values is :categories(names) and any name in names { spells(name, number) })
 }
 
 // The whole numbers that fit the width. A minus sign takes up a character.

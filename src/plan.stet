@@ -79,12 +79,12 @@ pub fn Plan.new(target: Convention, reasons: [Reason], merges: Merges = Map()) -
 
   wanted = Set.of(reasons.map(reason => merged(reason, merges))).keys()
   uncoded = wanted.filter(reason => target.code_for(reason) is none)
-  spare = target.spare_codes(uncoded.size)
+  spare = target.spare_numbers(uncoded.size)
   if spare.size < uncoded.size { fail shortage(target, uncoded, spare.size, merges) }
 
   var convention = target
   for index, reason in uncoded {
-    convention.declare(spare[index], reason) catch _ { panic("a spare code fits, and is new") }
+    convention.declare("{spare[index]}", reason) catch _ { panic("a spare code fits, and is new") }
   }
 
   var codes = Map<Reason, Text>()
