@@ -3,7 +3,18 @@ part of convention
 
 // Returns the first code that was declared for a reason, or else a number from one of its ranges.
 internal fn Convention.code_for(self, reason: Reason) -> Text? {
+  claim (result is not none) == @has_code_for(reason)
   claim if result is some(code) { @fits(code) and @reason_for(code) == reason }
+  claim if @codes().first_where(code => code.reason == reason) is some(first) {
+    result == first.text
+  }
+
+  // A range's code could be mistaken for a real value only if all of its codes could.
+  claim if result is some(code) and @is_valid(code) and not @has_single_code(reason) {
+    every number: CodeNumber {
+      if @stands_for(number, reason) { @is_valid("{number}") }
+    }
+  }
 
   if @codes().first_where(code => code.reason == reason) is some(code) { return code.text }
 
@@ -11,16 +22,56 @@ internal fn Convention.code_for(self, reason: Reason) -> Text? {
   if ranges.is_empty() { return none }
 
   single_codes = number_spans(@codes().map(code => code.text))
-  number =
-    try (@first_free(ranges, single_codes + @valid_spans()) else @first_free(ranges, single_codes))
-  code = "{number}"
-  if not @fits(code) or @reason_for(code) != reason { panic("a range's code has to read back") }
-  code
+  valid = @valid_spans()
+  prove not @has_single_code(reason)
+  prove every number: CodeNumber {
+    @stands_for(number, reason) == @is_free(number, ranges, single_codes)
+      and (@stands_for(number, reason) and not @is_valid("{number}"))
+        == @is_free(number, ranges, single_codes + valid)
+  } by {
+    @judges_whole(number)
+    @reads_from_range(number, reason)
+    prove covers(single_codes, number) == any _, code in @declared { spells(code.text, number) }
+    prove (any range in ranges { range.has_whole(number) })
+      == any codes in @code_ranges { codes.reason == reason and codes.range.has_whole(number) }
+    prove covers(single_codes + valid, number)
+      == (covers(single_codes, number) or covers(valid, number))
+  }
+
+  number = try (@first_free(ranges, single_codes + valid) else @first_free(ranges, single_codes))
+  "{number}"
+}
+
+// Whether a reason can be written without a new code.
+internal spec fn Convention.has_code_for(self, reason: Reason) -> Bool {
+  @has_single_code(reason) or any number: CodeNumber { @stands_for(number, reason) }
+}
+
+spec fn Convention.has_single_code(self, reason: Reason) -> Bool {
+  any _, code in @declared { code.reason == reason }
+}
+
+spec fn Convention.stands_for(self, number: CodeNumber, reason: Reason) -> Bool {
+  @fits("{number}") and @reason_for("{number}") == reason
+}
+
+spec fn Convention.is_free(self, number: CodeNumber, ranges: [Range], taken: [Span]) -> Bool {
+  @fits("{number}")
+    and not covers(taken, number)
+    and any range in ranges { range.has_whole(number) }
 }
 
 // Takes a range's high end where it can, which is 999 for 990 to 999, and -1 for negative numbers.
-fn Convention.first_free(self, ranges: [Range], taken: [Span]) -> Int? {
-  for range in ranges {
+fn Convention.first_free(self, ranges: [Range], taken: [Span]) -> CodeNumber? {
+  claim if result is some(number) {
+    @is_free(number, ranges, taken)
+  } else {
+    every number: CodeNumber { not @is_free(number, ranges, taken) }
+  }
+
+  for index, range in ranges {
+    invariant every number: CodeNumber { not @is_free(number, ranges[..index], taken) }
+
     room = span_of(range).within(@room())
     free = if range.high is none {
       spare.lowest_free(room, taken, 1)

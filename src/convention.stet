@@ -26,6 +26,9 @@ pub type Convention {
     @values.meaning(code.text) == meaning and fits_width(code.text, @width)
   }
   claim @values is :numbers(_) or @code_ranges.is_empty()
+  claim every a in @code_ranges {
+    every b in @code_ranges { a.reason == b.reason or not a.range.overlaps(b.range) }
+  }
 
 data CodeRange { range: Range, reason: Reason }
 

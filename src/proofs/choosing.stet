@@ -38,6 +38,16 @@ proof fn Convention.judges_whole(self, number: Int) {
   }
 }
 
+// Ranges with different reasons don't overlap, so it doesn't matter which is found first.
+proof fn Convention.reads_from_range(self, number: CodeNumber, reason: Reason) {
+  require not @has_single_code(reason)
+  claim (@reason_for("{number}") == reason)
+    == (not (any _, code in @declared { spells(code.text, number) })
+      and any codes in @code_ranges { codes.reason == reason and codes.range.has_whole(number) })
+
+  @judges_whole(number)
+}
+
 proof fn digits_fit(number: Int, width: Int) {
   require number >= 0
   decreases number
