@@ -58,6 +58,8 @@ BadCell is Shown {
 // Settles which code each of these reasons will be written as. It uses the target's own code where
 // there is one, and otherwise chooses one. If codes are short, earlier reasons come first.
 pub fn Plan.new(target: Convention, reasons: [Reason], merges: Merges = Map()) -> Plan fails Loss {
+  claim never panics
+
   // Each reason reads back as itself, unless the caller merged it.
   claim if succeeds {
     every reason in reasons {
@@ -77,23 +79,107 @@ pub fn Plan.new(target: Convention, reasons: [Reason], merges: Merges = Map()) -
     }
   }
 
+  claim if succeeds {
+    every reason, code in result.codes { is_safe_for(code, merged(reason, merges), target) }
+  }
+
+  // There's a loss only if no choice of new codes would have avoided one.
+  claim every choice: Map<Reason, Int> {
+    if is_enough(choice, target, reasons, merges) { succeeds }
+  }
+
   wanted = Set.of(reasons.map(reason => merged(reason, merges))).keys()
   uncoded = wanted.filter(reason => target.code_for(reason) is none)
   spare = target.spare_numbers(uncoded.size)
-  if spare.size < uncoded.size { fail shortage(target, uncoded, spare.size, merges) }
+  if spare.size < uncoded.size {
+    prove every choice: Map<Reason, Int> { not is_enough(choice, target, reasons, merges) } by {
+      if is_enough(choice, target, reasons, merges) {
+        prove every reason in uncoded {
+          choice.get(reason) is some(number) and target.may_choose(number) and spare.has(number)
+        }
 
-  var convention = target
-  for index, reason in uncoded {
-    convention.declare("{spare[index]}", reason) catch _ { panic("a spare code fits, and is new") }
+        pigeonhole(uncoded, reason => choice.get(reason) else 0, spare)
+      }
+    }
+
+    fail shortage(target, uncoded, spare.size, merges)
   }
 
+  convention = with_new_codes(target, uncoded, spare)
   var codes = Map<Reason, Text>()
-  for reason in reasons {
-    codes[reason] =
-      convention.code_for(merged(reason, merges)) else panic("every reason has a code by now")
+  for index, reason in reasons {
+    invariant every done in reasons[..index] { codes.has(done) }
+    invariant every done, code in codes {
+      is_safe_for(code, merged(done, merges), target)
+        and convention.fits(code)
+        and convention.reason_for(code) == merged(done, merges)
+    }
+
+    meant = merged(reason, merges)
+    codes[reason] = target.code_for(meant) else {
+      position = uncoded.find(meant) else panic("a reason has a code or was given one")
+      "{spare[position]}"
+    }
   }
 
   Plan { convention, codes }
+}
+
+// Whether a code is the target's own for a reason, or is a safe new one if the target has none.
+spec fn is_safe_for(code: Str, reason: Reason, target: Convention) -> Bool {
+  if target.has_code_for(reason) { return target.code_for(reason) == code }
+  any number: Int { code == "{number}" and target.may_choose(number) }
+}
+
+// Declares each number as the code for the reason at the same position.
+fn with_new_codes(target: Convention, reasons: [Reason], numbers: [Int]) -> Convention {
+  proved require numbers.size == reasons.size and numbers.all_distinct(number => number)
+  proved require every number in numbers { target.may_choose(number) }
+  claim result.is_like(target)
+  claim every index, reason in reasons { result.reason_for("{numbers[index]}") == reason }
+  claim every text: Text {
+    if target.is_valid(text) or target.reason_for(text) is not none {
+      result.reason_for(text) == target.reason_for(text)
+    }
+  }
+
+  var convention = target
+  for index, reason in reasons {
+    invariant convention.is_like(target)
+    invariant every done in 0..index { convention.reason_for("{numbers[done]}") == reasons[done] }
+    invariant every text: Text {
+      convention.reason_for(text) == target.reason_for(text)
+        or any done in 0..index { target.is_same(text, "{numbers[done]}") }
+    }
+
+    code = "{numbers[index]}"
+    prove every done in 0..index { not target.is_same(code, "{numbers[done]}") } by {
+      target.judges_whole(numbers[index])
+      target.judges_whole(numbers[done])
+    }
+
+    // So the panic can't happen.
+    prove convention.fits(code) and convention.reason_for(code) is none
+    convention.declare(code, reason) catch _ { panic("a spare code fits, and is new") }
+  }
+
+  convention
+}
+
+// Whether a choice gives a different safe number to each reason that has no code in the target.
+spec fn is_enough(
+  choice: Map<Reason, Int>,
+  target: Convention,
+  reasons: [Reason],
+  merges: Merges,
+) -> Bool {
+  (every reason in reasons {
+    target.has_code_for(merged(reason, merges)) or choice.has(merged(reason, merges))
+  })
+    and every reason, number in choice {
+      target.may_choose(number)
+        and every other, its_number in choice { other == reason or its_number != number }
+    }
 }
 
 fn merged(reason: Reason, merges: Merges) -> Reason { merges.get(reason) else reason }
@@ -101,10 +187,15 @@ fn merged(reason: Reason, merges: Merges) -> Reason { merges.get(reason) else re
 // Reports that only spare_count of the uncoded reasons can have a code. The remedy never passes one
 // reason off as another, so it needs a code for unspecified, which may take one of the spare ones.
 fn shortage(target: Convention, uncoded: [Reason], spare_count: Size, merges: Merges) -> Loss {
+  proved require spare_count < uncoded.size and uncoded.all_distinct(reason => reason)
+  proved require every reason in uncoded { not target.has_code_for(reason) }
+  claim not result.reasons.is_empty() and every reason in result.reasons { uncoded.has(reason) }
+
   has_fallback = target.code_for(:unspecified) is not none
   if spare_count == 0 and not has_fallback { return Loss { reasons: uncoded, remedy: none } }
 
   kept_count = if has_fallback { spare_count } else { spare_count - 1 }
+  prove uncoded.count(reason => reason != :unspecified) >= uncoded.size - Int(not has_fallback)
   lost = uncoded.filter(reason => reason != :unspecified).split_off(kept_count)
 
   // Merges don't chain, so one that led to a lost reason has to lead to unspecified too.

@@ -2,7 +2,7 @@
 part of convention
 
 // What a field's own tests say of a whole number's text.
-proof fn Convention.judges_whole(self, number: Int) {
+internal proof fn Convention.judges_whole(self, number: Int) {
   claim @fits("{number}") == if @width is some(width) { -pow10(width - 1) < number < pow10(width) }
   claim Number.parse("{number}".trim()) is some(parsed) and parsed.equals(number)
   claim "{number}".trim() == "{number}"
