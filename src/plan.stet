@@ -24,6 +24,15 @@ pub data Loss {
   remedy: Merges?,
 }
 
+// Whether the remedy writes each reason as before, except that those it names become unspecified.
+spec fn Loss.gives_up_no_more(self, merges: Merges) -> Bool {
+  remedy = @remedy else return true
+  every reason: Reason {
+    merged(reason, remedy)
+      == if @reasons.has(merged(reason, merges)) { :unspecified } else { merged(reason, merges) }
+  }
+}
+
 Loss is Shown {
   fn text(self) -> Text {
     names = @reasons.map(reason => "{reason}").join(", ")
@@ -86,6 +95,13 @@ pub fn Plan.new(target: Convention, reasons: [Reason], merges: Merges = Map()) -
   // There's a loss only if no choice of new codes would have avoided one.
   claim every choice: Map<Reason, Int> {
     if is_enough(choice, target, reasons, merges) { succeeds }
+  }
+
+  // A loss names only reasons that were asked for, and that the target has no code for.
+  claim if fails loss {
+    not loss.reasons.is_empty() and loss.gives_up_no_more(merges) and every lost in loss.reasons {
+      not target.has_code_for(lost) and any reason in reasons { merged(reason, merges) == lost }
+    }
   }
 
   wanted = Set.of(reasons.map(reason => merged(reason, merges))).keys()
@@ -190,6 +206,7 @@ fn shortage(target: Convention, uncoded: [Reason], spare_count: Size, merges: Me
   proved require spare_count < uncoded.size and uncoded.all_distinct(reason => reason)
   proved require every reason in uncoded { not target.has_code_for(reason) }
   claim not result.reasons.is_empty() and every reason in result.reasons { uncoded.has(reason) }
+  claim result.gives_up_no_more(merges)
 
   has_fallback = target.code_for(:unspecified) is not none
   if spare_count == 0 and not has_fallback { return Loss { reasons: uncoded, remedy: none } }
@@ -201,10 +218,28 @@ fn shortage(target: Convention, uncoded: [Reason], spare_count: Size, merges: Me
   // Merges don't chain, so one that led to a lost reason has to lead to unspecified too.
   var remedy = merges
   for reason, into in merges {
+    invariant every other: Reason {
+      remedy.get(other)
+        == if not _rest.has(other) and merges.get(other) is some(meant) and lost.has(meant) {
+          some(:unspecified)
+        } else {
+          merges.get(other)
+        }
+    }
+
     if lost.has(into) { remedy[reason] = :unspecified }
   }
 
-  for reason in lost {
+  for index, reason in lost {
+    invariant every other: Reason {
+      merged(other, remedy)
+        == if (if merges.has(other) { lost } else { lost[..index] }).has(merged(other, merges)) {
+          :unspecified
+        } else {
+          merged(other, merges)
+        }
+    }
+
     if not merges.has(reason) { remedy[reason] = :unspecified }
   }
 
@@ -242,6 +277,11 @@ pub fn Plan.write_all(self, cells: [Cell]) -> List<Text> fails BadCell {
   }
 
   claim if every cell in cells { @write(cell) returns _ } { succeeds }
+  claim if fails bad {
+    bad.index < cells.size
+      and (@write(cells[bad.index]) fails problem and problem == bad.problem)
+      and every cell in cells[..bad.index] { @write(cell) succeeds }
+  }
 
   var column = List<Text>()
   for index, cell in cells {
