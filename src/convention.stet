@@ -69,21 +69,15 @@ pub fn Convention.numbers(
   codes: [(Str, Reason)] = [],
   new_codes: NewCodes = :allowed,
 ) -> Convention fails DeclarationError {
-  claim if succeeds { result.was_given(width, codes, new_codes) }
+  claim if succeeds {
+    result.was_given(width, codes, new_codes) and result.compares(by_value: true)
+  }
+
   claim if succeeds {
     every text: Text { result.is_valid(text) == lies_between(text, low, high) }
   }
 
-  // Two cells are the same if they're the same number, or else the same text.
-  claim if succeeds {
-    every a: Text {
-      every b: Text {
-        result.is_same(a, b)
-          == (a.trim() == b.trim()
-            or (Number.parse(a.trim()) is some(number) and Number.parse(b.trim()) == number))
-      }
-    }
-  }
+  claim succeeds == (are_ends(low, high) and can_declare(codes, width, by_value: true))
 
   Convention { values: :numbers(parse_range(low, high)), width, new_codes }.with_codes(codes)
 }
@@ -96,7 +90,7 @@ pub fn Convention.categories(
   new_codes: NewCodes = :allowed,
 ) -> Convention fails DeclarationError {
   claim if succeeds {
-    result.was_given(width, codes, new_codes) and result.compares_text()
+    result.was_given(width, codes, new_codes) and result.compares(by_value: false)
   }
 
   claim if succeeds {
@@ -104,6 +98,8 @@ pub fn Convention.categories(
       result.is_valid(text) == any name in valid { name.trim() == text.trim() }
     }
   }
+
+  claim succeeds == can_declare(codes, width, by_value: false)
 
   names = Set.of(valid.map(name => Text(name.trim())))
   Convention { values: :categories(names), width, new_codes }.with_codes(codes)
@@ -113,12 +109,14 @@ pub fn Convention.categories(
 pub fn Convention.free_text(width: Width? = none, codes: [(Str, Reason)] = []) -> Convention
     fails DeclarationError {
   claim if succeeds {
-    result.was_given(width, codes, :forbidden) and result.compares_text()
+    result.was_given(width, codes, :forbidden) and result.compares(by_value: false)
   }
 
   claim if succeeds {
     every text: Text { result.is_valid(text) }
   }
+
+  claim succeeds == can_declare(codes, width, by_value: false)
 
   Convention { values: :any_text, width, new_codes: :forbidden }.with_codes(codes)
 }
@@ -126,10 +124,14 @@ pub fn Convention.free_text(width: Width? = none, codes: [(Str, Reason)] = []) -
 fn Convention.with_codes(take self, codes: [(Str, Reason)]) -> Convention fails DeclarationError {
   require @declared.is_empty() and @code_ranges.is_empty()
   claim if succeeds { result.is_like(old self) and result.has_just(codes) }
+  claim succeeds == can_declare(codes, old @width, by_value: old @values is :numbers(_))
 
+  spec by_value = @values is :numbers(_)
   var convention = self
   for index, (code, reason) in codes {
-    invariant convention.has_just(codes[..index])
+    invariant convention.has_just(codes[..index]) and convention.is_like(old self)
+    invariant convention.code_ranges.is_empty()
+      and can_declare(codes[..index], convention.width, by_value)
 
     convention.declare(code, reason)
   }
@@ -151,10 +153,29 @@ internal spec fn Convention.is_like(self, other: Convention) -> Bool {
   identical(@values, other.values) and @width == other.width and @new_codes == other.new_codes
 }
 
-spec fn Convention.compares_text(self) -> Bool {
+spec fn Convention.compares(self, by_value: Bool) -> Bool {
   every a: Text {
-    every b: Text { @is_same(a, b) == (a.trim() == b.trim()) }
+    every b: Text { @is_same(a, b) == are_alike(a, b, by_value) }
   }
+}
+
+spec fn are_alike(a: Str, b: Str, by_value: Bool) -> Bool {
+  a.trim() == b.trim()
+    or (by_value and Number.parse(a.trim()) is some(number) and Number.parse(b.trim()) == number)
+}
+
+// Whether each code fits, and has only one reason.
+spec fn can_declare(codes: [(Str, Reason)], width: Width?, by_value: Bool) -> Bool {
+  every a in codes {
+    (if width is some(limit) { a.0.char_count() <= limit })
+      and every b in codes { a.1 == b.1 or not are_alike(a.0, b.0, by_value) }
+  }
+}
+
+// Whether each end that's given is a number, and they're in order.
+spec fn are_ends(low: Str?, high: Str?) -> Bool {
+  if low is some(end) { return lies_between(end, low, high) }
+  if high is some(end) { lies_between(end, low, high) } else { true }
 }
 
 // Whether a cell is a number from low to high, with the ends as the user wrote them.
@@ -191,6 +212,11 @@ fn parse_end(end: Str?) -> Number? fails DeclarationError {
 pub fn Convention.declare(edit self, code: Str, reason: Reason) fails DeclarationError {
   claim if succeeds { @reason_for(code) == reason } else { identical(self, old self) }
   claim if (old self).fits(code) and (old self).reason_for(code) is none { succeeds }
+  claim succeeds
+    == ((old self).fits(code) and every _, earlier in old @declared {
+      earlier.reason == reason or not @is_same(earlier.text, code)
+    })
+
   claim @is_like(old self)
   claim every other: Text {
     @is_same(other, code) or @reason_for(other) == (old self).reason_for(other)
