@@ -1,6 +1,7 @@
 // The harms that must never happen, stated about a whole conversion. This file is only here for its
 // proofs, and the package's users can't import it.
-import ./missing { Convention, Plan, Reason }
+import ./missing { Convention, NewCodes, Plan, Reason, Width }
+import ./src/number
 
 // Converts a column, and returns it with the convention that describes it.
 pub fn convert(source: Convention, column: [Text], target: Convention) -> (List<Text>, Convention) {
@@ -52,4 +53,32 @@ pub fn codes_of(target: Convention, first: Reason, second: Reason) -> (Text, Tex
 
   plan = Plan.new(target, [first, second])
   (plan.write(:absent(first)), plan.write(:absent(second)))
+}
+
+// Chooses a code for a field that's declared by its ends alone. The claims are in the user's own
+// terms, so they don't share the package's definitions of a range, a width or a safe code.
+pub fn code_between(
+  low: Int,
+  high: Int,
+  width: Width,
+  new_codes: NewCodes,
+  reason: Reason,
+) -> Text {
+  claim if succeeds {
+    result.char_count() <= width
+      and result.to_int() is some(code)
+      and (code < low or high < code)
+      and new_codes != :forbidden
+      and (code >= 0 or new_codes != :unsigned)
+  }
+
+  proof number.printed_ints_keep_their_order(low, low)
+  proof number.printed_ints_keep_their_order(high, low)
+  target = Convention.numbers("{low}", "{high}", width, new_codes: new_codes)
+  prove every code: Int { target.is_valid("{code}") == (low <= code <= high) } by {
+    number.printed_ints_keep_their_order(code, low)
+    number.printed_ints_keep_their_order(high, code)
+  }
+
+  Plan.new(target, [reason]).write(:absent(reason))
 }

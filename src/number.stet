@@ -94,6 +94,19 @@ pub fn Number.parse(text: Str) -> Number? {
 
 const exponent_marks = ascii_set("eE")
 
+pub proof fn printed_ints_keep_their_order(a: Int, b: Int) {
+  claim Number.parse("{a}".trim()) is some(first)
+    and Number.parse("{b}".trim()) is some(second)
+    and first.is_below(second) == (a < b)
+
+  int_reads_back(a, 0)
+  int_reads_back(b, 0)
+  prove "{a}".trim() == "{a}" and "{b}".trim() == "{b}"
+  if Number.parse("{a}") is some(first) and Number.parse("{b}") is some(second) {
+    order_with_whole(first, a, second)
+  }
+}
+
 pub fn Number.is_below(self, other: Number) -> Bool {
   if @sign != other.sign { return @sign < other.sign }
   if @sign < 0 { other.is_nearer_zero(self) } else { @is_nearer_zero(other) }
