@@ -1,7 +1,7 @@
 // What one field's cells mean: which real values it can hold, and which codes stand for absence.
 part choosing, suspects, proofs/choosing
 
-import ./number { Number, Range }
+import ./number { Number, Range, ascii_takes_one_byte }
 import ./reason { Cell, Reason }
 import ./shapes { Clue }
 import ./spare { CodeNumber, Span }
@@ -345,9 +345,10 @@ internal fn Convention.fitted(self, text: Str) -> Text? {
 
   if @fits(text) { return text }
 
-  if @values.meaning(text) is :number(number) and number.plain_text(text.size) is some(plain) {
-    if not @is_same(plain, text) { panic("a shorter spelling has to be the same value") }
-    if @fits(plain) { return plain }
+  if @values.meaning(text) is :number(number)
+      and number.plain_text(text.size) is some(plain)
+      and @fits(plain) {
+    return plain
   }
 
   // A number's own spelling can be the shorter one, as with .5 and 1e9.

@@ -120,8 +120,11 @@ fn Number.is_nearer_zero(self, other: Number) -> Bool {
 // Spells the number with no exponent and no needless zeros, if that takes at most max_size
 // characters. The limit keeps a cell such as 1e999999999999 from filling memory.
 pub fn Number.plain_text(self, max_size: Size) -> Text? {
+  claim if result is some(text) { Number.parse(text.trim()) == self }
+
   if not -max_size <= @point <= max_size { return none }
 
+  proof ascii_takes_one_byte(@digits)
   unsigned = if @sign == 0 {
     "0"
   } else if @point <= 0 {
@@ -132,7 +135,10 @@ pub fn Number.plain_text(self, max_size: Size) -> Text? {
     @digits.pad_end(@point, '0')
   }
 
+  spec without_sign = unsigned
   text = if @sign < 0 { "-{unsigned}" } else { unsigned }
+  prove text.trim() == text
+  proof plain_spelling_reads_back(self, text, without_sign)
   if text.size <= max_size { text } else { none }
 }
 

@@ -247,6 +247,7 @@ fn shortage(target: Convention, uncoded: [Reason], spare_count: Size, merges: Me
 }
 
 pub fn Plan.write(self, cell: Cell) -> Text fails Problem {
+  claim never panics
   claim if succeeds { @is_faithful(cell, result) }
   claim if cell is :absent(reason) { fails == not @codes.has(reason) }
   claim if cell is :value(value)
@@ -268,6 +269,7 @@ pub fn Plan.write(self, cell: Cell) -> Text fails Problem {
 
 // Writes a whole column, or else fails at the first cell that can't be written.
 pub fn Plan.write_all(self, cells: [Cell]) -> List<Text> fails BadCell {
+  claim never panics
   claim if succeeds {
     result.size == cells.size and every index, cell in cells { @is_faithful(cell, result[index]) }
   }

@@ -18,7 +18,10 @@ internal proof fn Convention.judges_whole(self, number: Int) {
 
   int_reads_back(number, 0)
   prove "{number}".trim() == "{number}"
-  ascii_has_a_char_a_byte(signed_decimal(number))
+  prove "{number}".char_count() == "{number}".size by {
+    ascii_takes_one_byte(signed_decimal(number))
+  }
+
   if @width is some(width) {
     digits_fit(number.abs(), width)
     digits_fit(number.abs(), width - 1)
@@ -54,9 +57,4 @@ proof fn digits_fit(number: Int, width: Int) {
   claim (decimal(number).size <= width) == (width >= 1 and number < pow10(width))
 
   if number >= 10 { digits_fit(number / 10, width - 1) }
-}
-
-proof fn ascii_has_a_char_a_byte(text: [u8]) {
-  require every byte in text { byte < 128 }
-  claim text.char_count() == text.size
 }

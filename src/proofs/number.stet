@@ -83,3 +83,87 @@ proof fn zeros_can_go(written: [u8], from: Int, to: Int, end: Int) {
     prove written[..end][..end - 1] == written[..end - 1]
   }
 }
+
+proof fn plain_spelling_reads_back(number: Number, text: Str, unsigned: Str) {
+  require text.bytes == if number.sign < 0 { ['-'] + unsigned.bytes } else { unsigned.bytes }
+  require unsigned.bytes
+    == if number.sign == 0 {
+      ['0']
+    } else if number.point <= 0 {
+      ['0', '.'] + repeated_byte('0', -number.point) + number.digits.bytes
+    } else if number.point < number.digits.size {
+      number.digits.bytes[..number.point] + ['.'] + number.digits.bytes[number.point..]
+    } else {
+      number.digits.bytes + repeated_byte('0', number.point - number.digits.size)
+    }
+
+  claim Number.parse(text) == number
+
+  prove every byte in unsigned.bytes { byte == '.' or '0' <= byte <= '9' }
+
+  if number.sign == 0 {
+    digits_read_back(number, text, unsigned, ['0'], none, 1)
+  } else if number.point <= 0 {
+    digits_read_back(
+      number,
+      text,
+      unsigned,
+      ['0'],
+      repeated_byte('0', -number.point) + number.digits.bytes,
+      1 - number.point,
+    )
+  } else if number.point < number.digits.size {
+    digits_read_back(
+      number,
+      text,
+      unsigned,
+      number.digits.bytes[..number.point],
+      number.digits.bytes[number.point..],
+      0,
+    )
+  } else {
+    digits_read_back(number, text, unsigned, unsigned.bytes, none, 0)
+  }
+}
+
+// A number's digits read back as that number, whatever zeros are around them.
+proof fn digits_read_back(
+  number: Number,
+  text: Str,
+  unsigned: Str,
+  whole: [u8],
+  fraction: [u8]?,
+  zeros: Int,
+) {
+  spec written = whole + (fraction else [])
+
+  require text.bytes == if number.sign < 0 { ['-'] + unsigned.bytes } else { unsigned.bytes }
+  require unsigned.bytes == if fraction is some(places) { whole + ['.'] + places } else { whole }
+  require whole.size > 0, are_digits(written), whole.size - zeros == number.point
+  require 0 <= zeros <= written.size - number.digits.size
+  require written[zeros..zeros + number.digits.size] == number.digits.bytes
+  require every i in 0..written.size {
+    zeros <= i < zeros + number.digits.size or written[i] == '0'
+  }
+
+  claim Number.parse(text) == number
+
+  prove are_digits(whole)
+  prove every byte in unsigned.bytes { byte == '.' or '0' <= byte <= '9' }
+  prove '0' <= unsigned[0] <= '9'
+  prove text.starts_with("-") == (number.sign < 0)
+  prove unsigned.bytes.find_in(exponent_marks) is none
+  prove unsigned.bytes.find('.') == if fraction is none { none } else { some(whole.size) }
+  prove unsigned.bytes.cut('.').0 == whole and unsigned.bytes.cut('.').1 == fraction
+  if number.sign != 0 {
+    prove written[zeros] != '0' and written[zeros + number.digits.size - 1] != '0'
+    prove written.skip(0, "0") == zeros
+    prove written[zeros..].skip_back("0") == number.digits.size
+    prove written.trim_start_chars("0").trim_end_chars("0") == number.digits.bytes
+  }
+}
+
+internal proof fn ascii_takes_one_byte(text: [u8]) {
+  require every byte in text { byte < 128 }
+  claim text.char_count() == text.size
+}
