@@ -25,6 +25,11 @@ test "a blank code matches a cell of spaces" {
   expect field.read(each("", "   ", "\t")) == :absent(:unspecified)
 }
 
+test "only ASCII whitespace is padding" {
+  text = each("\u{a0}999", "999\u{3000}")
+  expect ages().read(text) == :value(text)
+}
+
 test "text is compared as text" {
   field = Convention.free_text(codes: [("9", :unknown), ("NA", :other("not asked"))])
   expect field.read_all(["9", "09", "NA ", "Na"])
@@ -141,6 +146,40 @@ test "with no range, a small number is suspected if it's beyond the other values
   expect flagged(field, ["9", "20", "30"]) == []
   expect flagged(field, ["9"]) == ["9"]
   expect flagged(field, []) == []
+}
+
+type Small = Int where -12 <= it <= 12
+
+test "the small numbers that are suspected agree with a model" (
+  low: Small?,
+  high: Small?,
+  cells: List<(Small, Bool)>,
+) {
+  if low is some(first) and high is some(last) and last < first { return }
+
+  numbers = cells.map(cell => cell.0)
+  doubtful = numbers.filter(
+    number => number is -9..=-1 | 7..=9
+      or (low is some(first) and if number < 0 { first >= 0 } else { number == 0 and first > 0 })
+  )
+  ordinary = numbers.filter(number => not doubtful.has(number))
+  apart = doubtful.filter(
+    number => not (low else number) <= number <= (high else number)
+      or (number < 0 and low is none and ordinary.all(other => number < other))
+      or (number > 0 and high is none and ordinary.all(other => number > other))
+  )
+
+  (low_text, high_text) = (low.map(end => Text("{end}")), high.map(end => Text("{end}")))
+  field = Convention.numbers(low_text, high_text)
+  column = cells.map(((number, is_padded)) => if is_padded { " {number}" } else { "{number}" })
+  expect flagged(field, column)
+      .map(value => value.trim().to_int() else panic("it's from the column"))
+    == Set.of(apart).keys()
+}
+
+test "a padded code is still known in another case" {
+  field = Convention.free_text(codes: [("XX ", :unknown)])
+  expect field.suspects(["xx"]).map(suspect => suspect.clue) == [:like_a_code]
 }
 
 test "a listed category is never suspected" {

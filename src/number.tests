@@ -37,6 +37,20 @@ test "order and equality agree with integer arithmetic" (a: i16, p: Places, b: i
   expect (left == right) == (difference == 0)
 }
 
+test "moving the point and adding zeros keeps a number's value" (
+  units: i32,
+  places: Places,
+  zeros_before: Places,
+  zeros_after: Places,
+) {
+  sign = if units < 0 { "-" } else { "" }
+  digits = "0".repeat(zeros_before) + Int(units).abs().zero_pad(places)
+  point = digits.size - places
+  text = "{sign}{digits[..point]}.{digits[point..]}{"0".repeat(zeros_after)}"
+  expect number(text) == number("{units}e-{places}")
+  expect number("{text}e{places}") == number("{units}")
+}
+
 type Thousandths = Decimal(3)
 
 test "the plain spelling is a Decimal's, without its last zeros" (units: i32) {

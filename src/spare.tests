@@ -10,6 +10,7 @@ test "the shortest series of nines above the valid range comes first" {
 test "a negative series comes next" {
   expect choose(span(-9, 99), [span(0, 97)], [], 3) == [-9, -8, -7]
   expect choose(span(-99, 999), [span(-40, 999)], [], 2) == [-99, -98]
+  expect choose(span(-99, 999), [span(-20, -20), span(0, 999)], [], 2) == [-99, -98]
 }
 
 test "a tight field gives up every number that it has" {
