@@ -72,8 +72,6 @@ pub fn code_between(
       and (code >= 0 or new_codes != :unsigned)
   }
 
-  proof number.printed_ints_keep_their_order(low, low)
-  proof number.printed_ints_keep_their_order(high, low)
   target = Convention.numbers("{low}", "{high}", width, new_codes: new_codes)
   prove every code: Int { target.is_valid("{code}") == (low <= code <= high) } by {
     number.printed_ints_keep_their_order(code, low)

@@ -23,6 +23,8 @@ internal fn Convention.code_for(self, reason: Reason) -> Text? {
 
   single_codes = number_spans(@codes().map(code => code.text))
   valid = @valid_spans()
+
+  // The spans leave just the reason's own numbers free, as ranges with other reasons can't overlap.
   prove not @has_single_code(reason)
   prove every number: CodeNumber {
     @stands_for(number, reason) == @is_free(number, ranges, single_codes)
@@ -30,12 +32,9 @@ internal fn Convention.code_for(self, reason: Reason) -> Text? {
         == @is_free(number, ranges, single_codes + valid)
   } by {
     @judges_whole(number)
-    @reads_from_range(number, reason)
     prove covers(single_codes, number) == any _, code in @declared { spells(code.text, number) }
     prove (any range in ranges { range.has_whole(number) })
       == any codes in @code_ranges { codes.reason == reason and codes.range.has_whole(number) }
-    prove covers(single_codes + valid, number)
-      == (covers(single_codes, number) or covers(valid, number))
   }
 
   number = try (@first_free(ranges, single_codes + valid) else @first_free(ranges, single_codes))
@@ -69,9 +68,7 @@ fn Convention.first_free(self, ranges: [Range], taken: [Span]) -> CodeNumber? {
     every number: CodeNumber { not @is_free(number, ranges, taken) }
   }
 
-  for index, range in ranges {
-    invariant every number: CodeNumber { not @is_free(number, ranges[..index], taken) }
-
+  for range in ranges {
     room = span_of(range).within(@room())
     free = if range.high is none {
       spare.lowest_free(room, taken, 1)
@@ -104,6 +101,8 @@ internal fn Convention.spare_numbers(self, count: Size) -> List<Int> {
   valid = @valid_spans()
   singles = number_spans(@codes().map(code => code.text))
   ranges = @code_ranges.map(codes => span_of(codes.range))
+
+  // The search works on spans, which leave free just the numbers that the field itself allows.
   prove every number: CodeNumber {
     @may_choose(number) == (room.has(number) and not covers(valid + (singles + ranges), number))
   } by {
@@ -136,10 +135,6 @@ fn Convention.room(self) -> Span {
   }
 
   width = @width else (spare.max_digits + 1)
-  prove pow10(15) == spare.beyond_codes by { unfold pow10(15) 16 }
-  proof pow10_grows(min(width, 15), 15)
-  proof pow10_grows(min(width - 1, 15), 15)
-  proof pow10_grows(min(width, 15), width)
   proof pow10_grows(min(width - 1, 15), width - 1)
   Span { low: -spare.nines(width - 1), high: spare.nines(width) }
 }

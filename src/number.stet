@@ -71,6 +71,8 @@ pub fn Number.parse(text: Str) -> Number? {
   if all_digits.is_empty() or not all_digits.bytes.all(byte => byte.is_digit()) { return none }
 
   significant = all_digits.trim_start_chars("0")
+
+  // A whole number has no exponent or point, so only its zeros are dropped.
   spec first = all_digits.size - significant.size
   proof zeros_can_go(
     all_digits,
@@ -162,6 +164,7 @@ fn Number.whole_part(self, limit: Size) -> (Int, Bool) {
 
   var size = 0
   for place in 0..@point {
+    // More places only make it larger, so the loop can stop at the limit.
     invariant size == leading(@digits, place) and size <= limit
 
     size = size * 10 + (if @digits.get(place) is some(digit) { Int(digit - '0') } else { 0 })

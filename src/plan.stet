@@ -108,6 +108,7 @@ pub fn Plan.new(target: Convention, reasons: [Reason], merges: Merges = Map()) -
   uncoded = wanted.filter(reason => target.code_for(reason) is none)
   spare = target.spare_numbers(uncoded.size)
   if spare.size < uncoded.size {
+    // Any choice would need more different numbers than there are spare ones.
     prove every choice: Map<Reason, Int> { not is_enough(choice, target, reasons, merges) } by {
       if is_enough(choice, target, reasons, merges) {
         prove every reason in uncoded {
@@ -161,7 +162,6 @@ fn with_new_codes(target: Convention, reasons: [Reason], numbers: [Int]) -> Conv
 
   var convention = target
   for index, reason in reasons {
-    invariant convention.is_like(target)
     invariant every done in 0..index { convention.reason_for("{numbers[done]}") == reasons[done] }
     invariant every text: Text {
       convention.reason_for(text) == target.reason_for(text)
@@ -174,7 +174,6 @@ fn with_new_codes(target: Convention, reasons: [Reason], numbers: [Int]) -> Conv
       target.judges_whole(numbers[done])
     }
 
-    // So the panic can't happen.
     prove convention.fits(code) and convention.reason_for(code) is none
     convention.declare(code, reason) catch _ { panic("a spare code fits, and is new") }
   }

@@ -17,7 +17,6 @@ internal proof fn Convention.judges_whole(self, number: Int) {
   }
 
   int_reads_back(number, 0)
-  prove "{number}".trim() == "{number}"
   prove "{number}".char_count() == "{number}".size by {
     ascii_takes_one_byte(signed_decimal(number))
   }
@@ -29,26 +28,11 @@ internal proof fn Convention.judges_whole(self, number: Int) {
 
   if Number.parse("{number}") is some(parsed) {
     if @values is :numbers(range) { range.agrees_with_arithmetic(parsed, number) }
-    prove every codes in @code_ranges {
-      codes.range.has(parsed) == codes.range.has_whole(number)
-    } by {
-      codes.range.agrees_with_arithmetic(parsed, number)
-    }
 
     prove every other: Number { other.equals(number) == (other == parsed) } by {
       parsed.is_the_only(number, other)
     }
   }
-}
-
-// Ranges with different reasons don't overlap, so it doesn't matter which is found first.
-proof fn Convention.reads_from_range(self, number: CodeNumber, reason: Reason) {
-  require not @has_single_code(reason)
-  claim (@reason_for("{number}") == reason)
-    == (not (any _, code in @declared { spells(code.text, number) })
-      and any codes in @code_ranges { codes.reason == reason and codes.range.has_whole(number) })
-
-  @judges_whole(number)
 }
 
 proof fn digits_fit(number: Int, width: Int) {

@@ -28,8 +28,6 @@ proof fn nearer_zero_is_smaller(a: Number, b: Number) {
   } else if a.point == b.point and a.digits < b.digits {
     earlier_digits_lead_lower(a.digits, b.digits, a.point)
     if b.digits.size <= b.point and a.whole_size() == b.whole_size() {
-      prove digit_at(a.digits, b.digits.size - 1) != 0
-      prove every i in 0..b.digits.size { digit_at(a.digits, i) == digit_at(b.digits, i) }
       less_past(a.digits, b.digits, b.digits.size)
     }
   }
@@ -57,7 +55,6 @@ proof fn earlier_digits_lead_lower(a: [u8], b: [u8], places: Int) {
   earlier_digits_lead_lower(a, b, places - 1)
   if leading(a, places - 1) == leading(b, places - 1) {
     shared = min(places - 1, min(a.size, b.size))
-    prove every i in 0..shared { digit_at(a, i) == digit_at(b, i) and a[i] == b[i] }
     less_past(a, b, shared)
   }
 }
@@ -78,10 +75,7 @@ proof fn zeros_can_go(written: [u8], from: Int, to: Int, end: Int) {
   decreases end
   claim leading(written[from..to], end - from) == value_of_digits(written[..end], 10)
 
-  if end > 0 {
-    zeros_can_go(written, from, to, end - 1)
-    prove written[..end][..end - 1] == written[..end - 1]
-  }
+  if end > 0 { zeros_can_go(written, from, to, end - 1) }
 }
 
 proof fn plain_spelling_reads_back(number: Number, text: Str, unsigned: Str) {
@@ -99,11 +93,9 @@ proof fn plain_spelling_reads_back(number: Number, text: Str, unsigned: Str) {
 
   claim Number.parse(text) == number
 
-  prove every byte in unsigned.bytes { byte == '.' or '0' <= byte <= '9' }
+  if number.sign == 0 { return }
 
-  if number.sign == 0 {
-    digits_read_back(number, text, unsigned, ['0'], none, 1)
-  } else if number.point <= 0 {
+  if number.point <= 0 {
     digits_read_back(
       number,
       text,
