@@ -68,6 +68,7 @@ pub fn code_between(
     result.char_count() <= width
       and result.to_int() is some(code)
       and (code < low or high < code)
+      and code.abs() <= 999_999_999_999_999
       and new_codes != :forbidden
       and (code >= 0 or new_codes != :unsigned)
   }
