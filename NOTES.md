@@ -22,7 +22,10 @@
   numbers as floats and could merge longer ones. Declared codes and real values have no such limit.
 - A blank or a fraction is never chosen as a code. It's written only if the target declares it.
 - If a reason has several codes, the first that was declared is written. If it has only a range, a
-  whole number from that range is written, outside the valid range where there is one.
+  whole number from that range is written, outside the valid range where there is one. If none of
+  its ranges has a whole number that fits, it needs a new code.
+- Even in a field of text, 9 isn't chosen if a category or a code is another spelling of it, such as
+  09, since a spreadsheet would make them the same.
 - A single code inside a declared range keeps its own reason. Two ranges with different reasons
   can't overlap, one code can't have two reasons, and a code can't be wider than its field.
 - If codes are short, earlier reasons get them first. `reasons_in` gives the order unknown, refused,
@@ -30,6 +33,8 @@
 - Writing even one reason as unspecified counts as a loss. A `Loss` has no remedy if the target has
   no code for unspecified and no room for one.
 - Merges don't chain: if A is merged into B, and B into C, then A is written as B.
+- A number that's too wide is written in its plain form, as 42 for 042, or else in its own spelling
+  without padding, as with .5 and 1e9. No other form is tried, so 0.5 doesn't fit a width of 2.
 - A width counts characters. Only ASCII whitespace counts as padding.
 - A number has a decimal point and no grouping, so `1,000` and `9,9` are text. So is one whose
   exponent doesn't fit in 64 bits.

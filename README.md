@@ -59,24 +59,44 @@ an absence that doesn't say why. Spaces around a cell are ignored, and case matt
   unless it only fits without its padding and needless zeros.
 
 ## What's proved
-These are about calls that return.
-- A real value is never written as a code for absence, and an absence is never written as a real
-  value. All that's written fits the width.
-- A valid value that fits, and isn't a code, is always written, and is unchanged.
+Planning and writing never panic. Everything else here is about calls that return.
+
+**Declaring and reading**
+- A field keeps the valid range or categories, the width, the codes and the `new_codes` that it was
+  given, and later declarations change only its codes. A new field or a single code is refused
+  exactly when the ends make no range, or a code is too wide or is declared with two reasons.
+- A cell is read as absent exactly when it matches a declared code or lies in a declared range.
+- `field.reasons()` has every reason that `read` can give, each once, and none that wasn't declared.
+  `reasons_in` has just the reasons that occur, each once, in the order that NOTES.md gives.
+- Every suspect is a cell that's read as a real value. Suspects are listed once each, in the
+  column's order, and a count covers all the equal cells from the suspect's index on.
+
+**Planning**
+- A reason gets the target's own code if there is one. A new code fits the width, lies outside the
+  valid range, isn't in use, has at most 15 digits and obeys `new_codes`.
+- A plan succeeds whenever there's such a new code for each reason that needs one. In a field of
+  text, 9 counts as in use if a category or a code is another spelling of it, such as 09.
 - Each reason reads back as itself, or as what you merged it into. So two reasons never share a
   code unless you asked for that.
-- A cell is read as absent exactly when it matches a declared code or lies in a declared range.
-  Every suspect is a cell that's read as a real value.
-- The search for spare whole numbers never repeats one, and comes up short only if none are left.
+- A loss names only reasons that you asked to write and that the target has no code for. Its remedy
+  writes those as unspecified, and changes no others.
 
-Those rest on the code's own definitions of when two cells are the same, what's in a range and what
-fits a width. The definitions are only tested, with numbers compared against integer arithmetic.
+**Writing**
+- A real value is never written as a code for absence, and an absence is never written as a real
+  value. All that's written fits the width.
+- A valid value that isn't a code is written unchanged if it fits, and is always written if it fits
+  without its padding. One that's shortened is the same value.
+- A column is refused only if one of its cells is, and the first such cell is reported.
 
-**Checked on every call,** with a panic if it fails: a new code fits the width, lies outside the
-valid range and isn't in use; a code that's taken from a declared range fits and reads back; and a
-shortened value is the same value. The proofs rely on these checks.
+**Where the proofs stop.** They take "the same number" and "in the range" from the package's own
+parser and comparison. For whole numbers in plain digits, those are proved to agree with arithmetic.
+For a cell, a code or an end that has a point or an exponent, the value that it's given is only
+tested, as is the order of two fractions, and which texts aren't numbers.
 
-**Only tested:** that those checks pass, that a loss is reported only when codes have run out, that
-it names the right reasons and its remedy works (all against a model that tries every number), which
-codes are preferred, and which values are suspected. Suspicion is a guess, so it can miss a code or
-flag a real value.
+**Only tested,** mostly against slow models:
+- When a range of codes is refused, and the details of a refusal.
+- That a loss names the last reasons, and no more than it has to. Whether it has a remedy, and that
+  a plan with that remedy succeeds.
+- Which codes are preferred, and that a number is written if it fits only without needless zeros.
+- Which values are suspected, and that a suspect's index is that of its first cell. Suspicion is a
+  guess, so it can miss a code or flag a real value.
