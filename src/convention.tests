@@ -139,6 +139,11 @@ test "a small number is suspected only outside the declared range" {
   expect flagged(Convention.categories(["1", "2"]), column) == ["9", "0", "-1"]
 }
 
+test "a zero is suspected in a field of negative numbers" {
+  signal_strength = each(Convention.numbers("-120", "-30"), Convention.numbers(high: "-0.5"))
+  expect flagged(signal_strength, ["-60", "0", "-45"]) == ["0"]
+}
+
 test "with no range, a small number is suspected if it's beyond the other values" {
   field = each(Convention.numbers(), Convention.free_text())
   expect flagged(field, ["9", "-1", "0", "3"]) == ["9", "-1"]
