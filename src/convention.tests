@@ -162,10 +162,12 @@ test "the small numbers that are suspected agree with a model" (
 ) {
   if low is some(first) and high is some(last) and last < first { return }
 
+  var valid_signs = Set<Int>()
+  for valid in (low else -13)..=(high else 13) { valid_signs.add(valid.sign()) }
+
   numbers = cells.map(cell => cell.0)
   doubtful = numbers.filter(
-    number => number is -9..=-1 | 7..=9
-      or (low is some(first) and if number < 0 { first >= 0 } else { number == 0 and first > 0 })
+    number => number is -9..=-1 | 7..=9 or (number <= 0 and not valid_signs.has(number.sign()))
   )
   ordinary = numbers.filter(number => not doubtful.has(number))
   apart = doubtful.filter(
