@@ -90,7 +90,8 @@ fn Convention.word_clue(self, text: Str) -> Clue? {
 // Whether it's a negative number or a zero, in a field that has no such values.
 fn Convention.is_ruled_out_sign(self, number: Number) -> Bool {
   number.sign <= 0 and match @values {
-    :numbers(range) => range.low is some(low) and low.sign > number.sign
+    :numbers(range) => (range.low is some(low) and low.sign > number.sign)
+      or (range.high is some(high) and high.sign < number.sign)
     :categories(_) => true
     :any_text => false
   }
