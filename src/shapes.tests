@@ -16,6 +16,11 @@ test "common codes are recognized by their look" {
   ) == :placeholder_date
 }
 
+test "a fill value is recognized when printing has rounded it up" {
+  expect clue_of(each("1.79769313486232E+308", "-1.7977e308", "1.0000000200408773e+20"))
+    == :fill_value
+}
+
 test "ordinary values aren't" {
   expect clue_of(each("0", "9", "9.99", "99.7", "199", "979", "77", "-1", "1e21", "1e999")) is none
   expect clue_of(each("Nancy", "n", "a.", "1999-12-31", "--x", "é")) is none
