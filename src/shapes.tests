@@ -21,6 +21,25 @@ test "a fill value is recognized when printing has rounded it up" {
     == :fill_value
 }
 
+// The first 18 digits of each float that programs fill gaps with.
+table FloatFill  | digits: Int             | exponent: Int {
+  largest_double | 179_769_313_486_231_571 | 308
+  largest_single | 340_282_346_638_528_860 | 38
+  net_cdf        | 996_920_996_838_686_905 | 36
+  single_1e20    | 100_000_002_004_087_734 | 20
+  single_1e30    | 100_000_001_504_746_622 | 30
+}
+
+test "a float's fill value is recognized at any precision, and its neighbors aren't" {
+  (fill, places, sign) = (each(FloatFill.all), each(2..=17), each("", "-"))
+  unit = 10.pow(17 - places)
+  rounded = (fill.digits + unit / 2) / unit
+  expect clue_of("{sign}{rounded}e{fill.exponent - places}") == :fill_value
+
+  neighbor = rounded + each(-rounded, rounded) / 50
+  expect clue_of("{sign}{neighbor}e{fill.exponent - places}") is none
+}
+
 test "ordinary values aren't" {
   expect clue_of(each("0", "9", "9.99", "99.7", "199", "979", "77", "-1", "1e21", "1e999")) is none
   expect clue_of(each("Nancy", "n", "a.", "1999-12-31", "--x", "é")) is none
