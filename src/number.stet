@@ -109,6 +109,8 @@ pub proof fn printed_ints_keep_their_order(a: Int, b: Int) {
   }
 }
 
+pub fn Number.abs(self) -> Number { Number { ..self, sign: @sign.abs() } }
+
 pub fn Number.is_below(self, other: Number) -> Bool {
   if @sign != other.sign { return @sign < other.sign }
   if @sign < 0 { other.is_nearer_zero(self) } else { @is_nearer_zero(other) }

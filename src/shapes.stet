@@ -1,6 +1,6 @@
 // What codes for absence tend to look like, whichever field they're in.
 import unicode
-import ./number { Number }
+import ./number { Number, Range }
 
 // Why a value looks like a code.
 pub table Clue     | description: Str {
@@ -53,8 +53,11 @@ fn is_placeholder_date(word: Str) -> Bool {
 // The limits of integer types, and the null of well logs.
 const fill_values: List<F64> = [
   32767.0, 32768.0, 65535.0, 2147483647.0, 2147483648.0, 4294967295.0, 9223372036854775807.0,
-  999.25, 1e20, 1e30,
+  999.25,
 ]
+
+// Rounded up, the largest double is too large for a float, so it's compared exactly.
+const largest_double = Range { low: Number.parse("1.797e308"), high: Number.parse("1.8e308") }
 
 // Judges a number whose look is enough to suspect it. The text is its cell.
 pub fn number_clue(text: Str, number: Number) -> Clue? {
@@ -65,6 +68,7 @@ pub fn number_clue(text: Str, number: Number) -> Clue? {
     if plain == "99991231" { return :placeholder_date }
   }
 
+  if largest_double.has(number.abs()) { return :fill_value }
   if is_fill_value((try text.to_float()).abs()) { :fill_value } else { none }
 }
 
@@ -81,12 +85,14 @@ fn is_repeated_digit(digits: Str) -> Bool {
   digits.trim_chars("6") == "" or digits.trim_chars("7") == "" or digits.trim_chars("8") == ""
 }
 
-// The last three are NetCDF's fill and the largest floats, which are printed to varying precision.
+// The ranges are fills that are stored in 32 bits, and printed to varying precision: 1e20, 1e30,
+// NetCDF's and the largest.
 fn is_fill_value(size: F64) -> Bool {
   fill_values.has(size)
+    or 1e20 <= size <= 1.0000001e20
+    or 1e30 <= size <= 1.0000001e30
     or 9.969e36 <= size <= 9.97e36
     or 3.4e38 <= size <= 3.403e38
-    or size >= 1.797e308
 }
 
 // Whether a number is often a code, but too often a real value to suspect by its look alone.
