@@ -144,6 +144,12 @@ test "a zero is suspected in a field of negative numbers" {
   expect flagged(signal_strength, ["-60", "0", "-45"]) == ["0"]
 }
 
+test "nines around a point are suspected outside the range, whatever their sign" {
+  column: List<Text> = ["0.25", "-9.99", "-1.5", "9.999"]
+  expect flagged(Convention.numbers("-3", "3"), column) == ["-9.99", "9.999"]
+  expect flagged(Convention.numbers("-40", "50"), column) == []
+}
+
 test "with no range, a small number is suspected if it's beyond the other values" {
   field = each(Convention.numbers(), Convention.free_text())
   expect flagged(field, ["9", "-1", "0", "3"]) == ["9", "-1"]
