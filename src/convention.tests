@@ -150,6 +150,24 @@ test "nines around a point are suspected outside the range, whatever their sign"
   expect flagged(Convention.numbers("-40", "50"), column) == []
 }
 
+// This field has values of every sign, so only a number's look can make it a suspect.
+fn is_flagged_out_of_range(text: Str) -> Bool {
+  not flagged(Convention.numbers("-0.5", "0.5"), [text]).is_empty()
+}
+
+test "every string of nines is suspected outside the range" {
+  (sign, whole, places) = (each("", "-"), each(1..=20), each(0..=20))
+  expect is_flagged_out_of_range("{sign}{"9".repeat(whole)}.{"9".repeat(places)}")
+}
+
+test "if a number is suspected outside the range, so is its negative" {
+  places = each(0..=3)
+  for units in 1..=10_000 {
+    text = "{units}e-{places}"
+    if is_flagged_out_of_range(text) { expect is_flagged_out_of_range("-{text}") }
+  }
+}
+
 test "with no range, a small number is suspected if it's beyond the other values" {
   field = each(Convention.numbers(), Convention.free_text())
   expect flagged(field, ["9", "-1", "0", "3"]) == ["9", "-1"]
