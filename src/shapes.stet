@@ -95,10 +95,12 @@ fn is_fill_value(size: F64) -> Bool {
     or 3.4e38 <= size <= 3.403e38
 }
 
-// Whether a number is often a code, but too often a real value to suspect by its look alone.
-pub fn is_common_code(number: Number) -> Bool {
-  plain = number.plain_text(4) else return false
-  plain is "7" | "8" | "9" | "9.9" | "9.99" | "66" | "77" | "88" | "96" | "996" | "9996" | "-9.9"
-      | "-66" | "-77" | "-88"
-    or (number.sign < 0 and plain.size == 2)
+// Whether a number is often a code, but too often a real value to suspect by its look alone. The
+// text is its cell.
+pub fn is_common_code(text: Str, number: Number) -> Bool {
+  plain = number.plain_text(text.size) else return false
+  digits = plain.trim_prefix("-")
+  digits is "7" | "8" | "9" | "66" | "77" | "88" | "96" | "996" | "9996"
+    or (digits.strip_prefix("9.") is some(places) and places.trim_start_chars("9") == "")
+    or (number.sign < 0 and digits.size == 1)
 }

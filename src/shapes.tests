@@ -46,7 +46,7 @@ test "ordinary values aren't" {
 }
 
 fn is_common(text: Str) -> Bool {
-  Number.parse(text) is some(number) and is_common_code(number)
+  Number.parse(text) is some(number) and is_common_code(text, number)
 }
 
 test "small codes are known, though their look isn't enough" {

@@ -75,7 +75,11 @@ fn Convention.clue(self, text: Str) -> Clue? {
 
   number = Number.parse(text) else return @word_clue(text)
   if shapes.number_clue(text, number) is some(clue) { return clue }
-  if shapes.is_common_code(number) or @is_ruled_out_sign(number) { :stray_number } else { none }
+  if shapes.is_common_code(text, number) or @is_ruled_out_sign(number) {
+    :stray_number
+  } else {
+    none
+  }
 }
 
 fn Convention.word_clue(self, text: Str) -> Clue? {
