@@ -213,6 +213,11 @@ test "a padded code is still known in another case" {
   expect field.suspects(["xx"]).map(suspect => suspect.clue) == [:like_a_code]
 }
 
+test "a code is known in another case in any alphabet" {
+  field = Convention.free_text(codes: [("não sei", :unknown), ("отказ", :refused)])
+  expect field.suspects([each("NÃO SEI", "Отказ")]).map(suspect => suspect.clue) == [:like_a_code]
+}
+
 test "a listed category is never suspected" {
   expect flagged(Convention.categories(["NA", "99", "ZA"]), ["NA", "99", "N/A", "ZW"]) == ["N/A"]
 }
