@@ -83,7 +83,7 @@ fn Convention.clue(self, text: Str) -> Clue? {
 }
 
 fn Convention.word_clue(self, text: Str) -> Clue? {
-  if @declared.any((_, code) => code.text.trim().bytes.equals_no_case_ascii(text)) {
+  if @declared.any((_, code) => unicode.equals_no_case(code.text.trim(), text)) {
     return :like_a_code
   }
 
