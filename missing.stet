@@ -31,4 +31,8 @@ pub type Problem = plan.Problem
 pub type BadCell = plan.BadCell
 
 // Lists the reasons that occur in some cells, for a plan that needs no more codes than they do.
-pub fn reasons_in(cells: [Cell]) -> List<Reason> { reason.reasons_in(cells) }
+pub fn reasons_in(cells: [Cell]) -> List<Reason> {
+  claim result == reason.reasons_in(cells)
+
+  reason.reasons_in(cells)
+}

@@ -1,7 +1,7 @@
 // The harms that must never happen, stated about a whole conversion. This file is only here for its
 // proofs, and the package's users can't import it.
 import ./missing { Convention, NewCodes, Plan, Reason, Width }
-import ./src/number
+import ./src/number { Number }
 
 // Converts a column, and returns it with the convention that describes it.
 pub fn convert(source: Convention, column: [Text], target: Convention) -> (List<Text>, Convention) {
@@ -9,6 +9,20 @@ pub fn convert(source: Convention, column: [Text], target: Convention) -> (List<
   claim if succeeds {
     result.0.size == column.size and every index, text in column {
       result.1.reason_for(result.0[index]) == source.reason_for(text)
+    }
+  }
+
+  // A real value comes out as it went in. If it has to be shortened, it's the same text without its
+  // padding, or the same number.
+  claim if succeeds {
+    result.0.size == column.size and every index, text in column {
+      if source.reason_for(text) is none {
+        if target.fits(text) {
+          result.0[index] == text
+        } else {
+          is_same_value(result.0[index], text)
+        }
+      }
     }
   }
 
@@ -30,6 +44,11 @@ pub fn convert(source: Convention, column: [Text], target: Convention) -> (List<
   }
 
   (plan.write_all(cells), plan.convention)
+}
+
+spec fn is_same_value(a: Str, b: Str) -> Bool {
+  a.trim() == b.trim()
+    or (Number.parse(a.trim()) is some(value) and Number.parse(b.trim()) == value)
 }
 
 // Plans from the source's declaration, as a user does to get the same codes for every file.

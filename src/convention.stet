@@ -293,7 +293,11 @@ pub fn Convention.read(self, text: Str) -> Cell {
   if @reason_for(text) is some(reason) { :absent(reason) } else { :value(text) }
 }
 
-pub fn Convention.read_all(self, column: [Text]) -> List<Cell> { column.map(text => @read(text)) }
+pub fn Convention.read_all(self, column: [Text]) -> List<Cell> {
+  claim result.size == column.size and every index, text in column { result[index] == @read(text) }
+
+  column.map(text => @read(text))
+}
 
 spec fn Convention.declares(self, text: Str, reason: Reason) -> Bool {
   (any _, code in @declared { code.reason == reason and @is_same(code.text, text) })

@@ -78,6 +78,7 @@ pub fn Plan.new(target: Convention, reasons: [Reason], merges: Merges = Map()) -
   }
 
   // The target's own codes and valid values mean what they did.
+  claim if succeeds { result.convention.is_like(target) }
   claim if succeeds {
     every text: Text {
       result.convention.is_valid(text) == target.is_valid(text)
