@@ -27,6 +27,7 @@ pub type Convention {
     @values.meaning(code.text) == meaning and fits_width(code.text, @width)
   }
   claim @values is :numbers(_) or @code_ranges.is_empty()
+  claim every codes in @code_ranges { not codes.range.is_empty() }
   claim every a in @code_ranges {
     every b in @code_ranges { a.reason == b.reason or not a.range.overlaps(b.range) }
   }
@@ -181,10 +182,13 @@ spec fn are_ends(low: Str?, high: Str?) -> Bool {
 
 // Whether a cell is a number from low to high, with the ends as the user wrote them.
 spec fn lies_between(text: Str, low: Str?, high: Str?) -> Bool {
-  Number.parse(text.trim()) is some(number)
-    and (if low is some(end) {
-      Number.parse(end.trim()) is some(first) and not number.is_below(first)
-    })
+  Number.parse(text.trim()) is some(number) and is_between(number, low, high)
+}
+
+spec fn is_between(number: Number, low: Str?, high: Str?) -> Bool {
+  (if low is some(end) {
+    Number.parse(end.trim()) is some(first) and not number.is_below(first)
+  })
     and (if high is some(end) {
       Number.parse(end.trim()) is some(last) and not last.is_below(number)
     })
@@ -239,6 +243,13 @@ pub fn Convention.declare_range(edit self, reason: Reason, low: Str? = none, hig
     fails DeclarationError {
   claim if fails { identical(self, old self) }
   claim @is_like(old self)
+
+  // It's refused only if it makes no sense, or shares a number with another reason's range.
+  claim succeeds
+    == (@values is :numbers(_) and are_ends(low, high) and every earlier in old @code_ranges {
+      earlier.reason == reason
+        or not any number: Number { earlier.range.has(number) and is_between(number, low, high) }
+    })
 
   // A number in the range gets its reason, unless it was a code already. Nothing else changes.
   claim if succeeds {

@@ -206,6 +206,15 @@ pub fn Range.overlaps(self, other: Range) -> Bool {
     if @has(number) and other.has(number) { result }
   }
 
+  claim if result and not @is_empty() and not other.is_empty() {
+    any number: Number { @has(number) and other.has(number) }
+  } by {
+    // They share one of their ends, or every number if neither has an end.
+    zero = Number { sign: 0, digits: "", point: 0 }
+    may_be_shared(@low else (@high else zero), self, other)
+    may_be_shared(other.low else (other.high else zero), self, other)
+  }
+
   is_in_order(@low, other.high) and is_in_order(other.low, @high)
 }
 

@@ -105,6 +105,12 @@ pub fn Plan.new(target: Convention, reasons: [Reason], merges: Merges = Map()) -
     }
   }
 
+  // A loss has a remedy unless the target has no code for unspecified, and no room for one.
+  claim if fails loss {
+    (loss.remedy is not none)
+      == (target.has_code_for(:unspecified) or any number: Int { target.may_choose(number) })
+  }
+
   wanted = Set.of(reasons.map(reason => merged(reason, merges))).keys()
   uncoded = wanted.filter(reason => target.code_for(reason) is none)
   spare = target.spare_numbers(uncoded.size)
@@ -120,6 +126,7 @@ pub fn Plan.new(target: Convention, reasons: [Reason], merges: Merges = Map()) -
       }
     }
 
+    prove if spare.size > 0 { target.may_choose(spare[0]) }
     fail shortage(target, uncoded, spare.size, merges)
   }
 
@@ -207,6 +214,7 @@ fn shortage(target: Convention, uncoded: [Reason], spare_count: Size, merges: Me
   proved require every reason in uncoded { not target.has_code_for(reason) }
   claim not result.reasons.is_empty() and every reason in result.reasons { uncoded.has(reason) }
   claim result.gives_up_no_more(merges)
+  claim (result.remedy is not none) == (spare_count > 0 or target.has_code_for(:unspecified))
 
   has_fallback = target.code_for(:unspecified) is not none
   if spare_count == 0 and not has_fallback { return Loss { reasons: uncoded, remedy: none } }

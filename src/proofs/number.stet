@@ -14,6 +14,12 @@ proof fn order_with_whole(whole: Number, value: Int, other: Number) {
   nearer_zero_is_smaller(other, whole)
 }
 
+proof fn may_be_shared(candidate: Number, a: Range, b: Range) {
+  claim if a.has(candidate) and b.has(candidate) {
+    any number: Number { a.has(number) and b.has(number) }
+  }
+}
+
 proof fn nearer_zero_is_smaller(a: Number, b: Number) {
   claim if a.sign != 0 and b.sign != 0 and a.is_nearer_zero(b) {
     a.whole_size() <= b.whole_size() and (b.has_fraction() or a.whole_size() < b.whole_size())
