@@ -15,6 +15,30 @@ test "other text isn't a number" {
   expect Number.parse(text) is none
 }
 
+// The text has to be short enough for a float to hold its value.
+fn expect_like_a_float(text: Str) {
+  plain = Number.parse(text).map(parsed => parsed.plain_text(200) else panic("it's short"))
+  expect (plain is none) == (text.to_float() is none)
+  if plain is some(spelled) { expect spelled.to_float() == text.to_float() }
+}
+
+test "a short text is a number exactly when it's a float, and has the same value" {
+  var texts: List<Text> = [""]
+  for _ in 0..5 {
+    texts = texts.flat_map(text => "01+-.eE".char_list().map(char => Text("{text}{char}")))
+    for text in texts { expect_like_a_float(text) }
+  }
+}
+
+test "no other character can be part of a number" {
+  text = each("12", "-1.5", "+1.5e-3")
+  for at in 0..=text.size {
+    for byte in 0..256 {
+      expect_like_a_float("{text[..at]}{Char(u8(byte))}{text[at..]}")
+    }
+  }
+}
+
 test "numbers that a float would confuse are kept apart" {
   expect number("99999999999999999998").is_below(number("99999999999999999999"))
   expect number("999").is_below(number("999.00000000000000000001"))
