@@ -6,6 +6,13 @@
   the codes that the package chooses have to lie outside the range.
 - **What happens to a real value that the target can't hold,** such as an undeclared 999 among those
   ages? The export is refused. The value is never dropped, cut short or made absent.
+- **Should a cell remember whether its source held numbers or text?** It doesn't, so the target
+  alone decides what's the same value. The categories 01 and 1 are both written as 1 in a field of
+  numbers of width 1. A real 999.0 is written to a field of text whose code is 999, though a
+  spreadsheet would make them the same. The alternative is to refuse both.
+- **May a range's end be written as its code?** A range such as 1e20 and up, or 9.97 to 9.99, has no
+  whole number of at most 15 digits. So its reason gets a new code or is reported as lost, unless a
+  single code is declared too. The alternative is to write an end as it was declared.
 
 ## Rules that must always hold
 1. A real value is never written as a code for absence, and never comes out as a different value.
@@ -19,11 +26,12 @@
 
 ## Other rules
 - A chosen code has at most 15 digits, even in a wider field, because statistics programs hold
-  numbers as floats and could merge longer ones. Declared codes and real values have no such limit.
+  numbers as floats and could merge longer ones. Single declared codes and real values have no such
+  limit.
 - A blank or a fraction is never chosen as a code. It's written only if the target declares it.
 - If a reason has several codes, the first that was declared is written. If it has only a range, a
-  whole number from that range is written, outside the valid range where there is one. If none of
-  its ranges has a whole number that fits, it needs a new code.
+  whole number of at most 15 digits is chosen from that range, outside the valid range where there
+  is one. If none of its ranges has such a number that fits, it needs a new code.
 - Even in a field of text, 9 isn't chosen if a category or a code is another spelling of it, such as
   09, since a spreadsheet would make them the same.
 - A single code inside a declared range keeps its own reason. Two ranges with different reasons
@@ -32,15 +40,17 @@
   not applicable, other reasons by name, and unspecified.
 - Writing even one reason as unspecified counts as a loss. A `Loss` has no remedy if the target has
   no code for unspecified and no room for one.
+- `:other("unknown")` prints as `:unknown` does, but is a different reason, and gets its own code.
 - Merges don't chain: if A is merged into B, and B into C, then A is written as B.
 - A number that's too wide is written in its plain form, as 42 for 042, or else in its own spelling
   without padding, as with .5 and 1e9. No other form is tried, so 0.5 doesn't fit a width of 2.
 - A width counts characters. Only ASCII whitespace counts as padding.
 - A number has a decimal point and no grouping, so `1,000` and `9,9` are text. So is one whose
-  exponent doesn't fit in 64 bits.
+  size needs an exponent at or past the limits of 64 bits.
 - Blanks, common placeholders, strings of nines, 777 and the like, and programs' fill values are
   suspected even inside the valid range. So is any text in a field of numbers. A listed category
   never is.
-- A small code such as 9, 77 or -1 is suspected only outside the valid range, or, where that end is
-  open, beyond the column's ordinary numbers. Zero and other negative numbers are suspected where
-  the field has no such values.
+- A small code such as 9, 77, 9.999, the negative of one, or -1 is suspected only outside the valid
+  range, or, where that end is open, beyond the column's ordinary numbers. Zero and other negative
+  numbers are suspected where the field has no such values.
+- A word that differs from a declared code only in its case is suspected, in any alphabet.

@@ -22,7 +22,7 @@ fn main() {
   plan = Plan.new(Convention.numbers("0", "99", width: 2), missing.reasons_in(cells))
 
   Console.print(plan.write_all(cells).join(" "))  // Prints: 42 -9 -8 99
-  for reason, code in plan.codes { Console.print("{code} means {reason}") }
+  for reason, code in plan.codes { Console.print("{reason} is written as {code}") }
 }
 ```
 
@@ -50,13 +50,14 @@ an absence that doesn't say why. Spaces around a cell are ignored, and case matt
   fits the width and lies outside the valid range: 999, 998, 997, or else -9, -8, -7, or else any
   that's left. `new_codes: :unsigned` rules out negative ones, and `:forbidden` rules out all. No
   code is chosen for free text, or for numbers with no range, since any might be real.
-- **The codebook.** `plan.codes` gives each reason's code, and `plan.convention` reads the result.
+- **The codebook.** `plan.codes` gives the code that each reason is written as, and
+  `plan.convention` reads the result. After a merge, a code means the reason that was kept.
 - **Losses.** If there are too few codes, `Plan.new` fails with a `Loss`, whose `reasons` are the
   ones that can't be kept. To accept that, pass its `remedy` as `merges`, which writes them as
   unspecified. Or choose for yourself, as in `merges: Map.of_pairs([(:refused, :unknown)])`.
 - **Real values.** `plan.write(cell)` and `plan.write_all(cells)` fail on a value that is one of the
   target's codes, isn't valid there, or is too wide. A value is written exactly as it was read,
-  unless it only fits without its padding and needless zeros.
+  unless it only fits without its padding, or as a plain number, such as 42 for +042.0.
 
 ## What's proved
 Planning and writing never panic. Everything else here is about calls that return.
@@ -65,27 +66,33 @@ Planning and writing never panic. Everything else here is about calls that retur
 - A field keeps the valid range or categories, the width, the codes and the `new_codes` that it was
   given, and later declarations change only its codes. A new field or a single code is refused
   exactly when the ends make no range, or a code is too wide or is declared with two reasons.
+- A range of codes is refused exactly when the field isn't one of numbers, its ends make no range,
+  or it shares a number with another reason's range.
 - A cell is read as absent exactly when it matches a declared code or lies in a declared range.
+  Any other cell keeps its exact text.
 - `field.reasons()` has every reason that `read` can give, each once, and none that wasn't declared.
   `reasons_in` has just the reasons that occur, each once, in the order that NOTES.md gives.
 - Every suspect is a cell that's read as a real value. Suspects are listed once each, in the
   column's order, and a count covers all the equal cells from the suspect's index on.
 
 **Planning**
-- A reason gets the target's own code if there is one. A new code fits the width, lies outside the
-  valid range, isn't in use, has at most 15 digits and obeys `new_codes`.
+- A reason gets the target's own code if there is one. In a range of codes, only a whole number that
+  fits and has at most 15 digits counts as one.
+- A new code fits the width, lies outside the valid range, isn't in use, has at most 15 digits and
+  obeys `new_codes`.
 - A plan succeeds whenever there's such a new code for each reason that needs one. In a field of
   text, 9 counts as in use if a category or a code is another spelling of it, such as 09.
 - Each reason reads back as itself, or as what you merged it into. So two reasons never share a
   code unless you asked for that.
-- A loss names only reasons that you asked to write and that the target has no code for. Its remedy
-  writes those as unspecified, and changes no others.
+- A loss names only reasons that you asked to write and that the target has no code for. It has a
+  remedy exactly when the target has a code for unspecified or room for one. The remedy writes those
+  reasons as unspecified, and changes no others.
 
 **Writing**
 - A real value is never written as a code for absence, and an absence is never written as a real
   value. All that's written fits the width.
 - A valid value that isn't a code is written unchanged if it fits, and is always written if it fits
-  without its padding. One that's shortened is the same value.
+  without its padding. One that's shortened is the same value, as the target compares them.
 - A column is refused only if one of its cells is, and the first such cell is reported.
 
 **Where the proofs stop.** They take "the same number" and "in the range" from the package's own
@@ -94,9 +101,9 @@ For a cell, a code or an end that has a point or an exponent, the value that it'
 tested, as is the order of two fractions, and which texts aren't numbers.
 
 **Only tested,** mostly against slow models:
-- When a range of codes is refused, and the details of a refusal.
-- That a loss names the last reasons, and no more than it has to. Whether it has a remedy, and that
-  a plan with that remedy succeeds.
-- Which codes are preferred, and that a number is written if it fits only without needless zeros.
+- The details of a refusal.
+- That a loss names the last reasons, and no more than it has to, and that a plan with its remedy
+  succeeds.
+- Which codes are preferred, and that a number is written if it fits only in its plain form.
 - Which values are suspected, and that a suspect's index is that of its first cell. Suspicion is a
   guess, so it can miss a code or flag a real value.

@@ -127,6 +127,24 @@ test "a later range is used if the first has no whole number that fits" {
   expect Plan.new(target, [:unknown]).codes.values() == ["8"]
 }
 
+test "a range with no whole number of at most 15 digits needs a code declared in it" {
+  (low, high) = each(("1e20", "1e30"), ("-999.25", "-999.25"))
+  var target = Convention.numbers()
+  target.declare_range(:unknown, low, high)
+  expect Plan.new(target, [:unknown]) fails Loss { reasons: [:unknown], remedy: none }
+
+  target.declare(low, :unknown)
+  expect Plan.new(target, [:unknown]).write(:absent(:unknown)) == low
+}
+
+test "the target decides whether two spellings are one value, whatever the source did" {
+  cells = Convention.categories(["01", "1"]).read_all(["01", "1"])
+  expect Plan.new(Convention.numbers(width: 1), []).write_all(cells) == ["1", "1"]
+
+  text_plan = Plan.new(Convention.free_text(codes: [("999", :unknown)]), [])
+  expect text_plan.write(Convention.numbers().read("999.0")) == "999.0"
+}
+
 test "no code is chosen where none is safe or allowed" {
   target = each(
     Convention.numbers(),
