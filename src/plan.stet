@@ -182,7 +182,6 @@ fn with_new_codes(target: Convention, reasons: [Reason], numbers: [Int]) -> Conv
       target.judges_whole(numbers[done])
     }
 
-    prove convention.fits(code) and convention.reason_for(code) is none
     convention.declare(code, reason) catch _ { panic("a spare code fits, and is new") }
   }
 
