@@ -23,6 +23,24 @@ test "Namibia isn't written to a file in which NA is absent" {
   }
 }
 
+test "free text refuses another spelling of a code, but reads it as a real value" {
+  target = Convention.free_text(codes: [("999", :unknown)])
+  plan = Plan.new(target, [:unknown])
+  for value in ["999", "999.0", "0999", "9.99e2"] {
+    expect plan.write(:value(value)) fails :is_a_code(value)
+  }
+
+  for value in ["999.5", "9990", "999 Elm St"] { expect plan.write(:value(value)) == value }
+
+  expect each(target, plan.convention).read("999.0") == :value("999.0")
+}
+
+test "a listed category is written even if it's another spelling of a code" {
+  plan = Plan.new(Convention.categories(["09", "10"], codes: [("9", :unknown)]), [:unknown])
+  expect plan.write_all([:value("09"), :absent(:unknown)]) == ["09", "9"]
+  expect plan.write(:value("9.0")) fails :not_valid("9.0")
+}
+
 test "a real value that isn't valid in the target is refused" {
   value = each("999", "-1", "", "N/A")
   expect Plan.new(Convention.numbers("0", "120"), []).write(:value(value)) fails :not_valid(value)
@@ -142,7 +160,7 @@ test "the target decides whether two spellings are one value, whatever the sourc
   expect Plan.new(Convention.numbers(width: 1), []).write_all(cells) == ["1", "1"]
 
   text_plan = Plan.new(Convention.free_text(codes: [("999", :unknown)]), [])
-  expect text_plan.write(Convention.numbers().read("999.0")) == "999.0"
+  expect text_plan.write(Convention.numbers().read("999.0")) fails :is_a_code("999.0")
 }
 
 test "no code is chosen where none is safe or allowed" {
