@@ -68,7 +68,7 @@ fn Field.expect_safe(self, plan: Plan, wanted: [Reason], merges: Merges) {
   planned = @expect_codes(plan, wanted, merges)
   for token in @probes() + planned.codes.map(code => code.0) {
     text = token.text()
-    if planned.reason_for(token) is not none {
+    if planned.passes_for_code(token) {
       expect plan.write(:value(text)) fails :is_a_code(text)
     } else if not planned.is_valid(token) {
       expect plan.write(:value(text)) fails :not_valid(text)

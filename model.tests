@@ -70,6 +70,12 @@ pub fn Model.reason_for(self, token: Token) -> Reason? {
   @single_reason(token) else @ranges.first_where(((ends, _)) => ends.has(token))?.1
 }
 
+// Whether a real value has to be refused, because it's a code or a spreadsheet could make it one.
+pub fn Model.passes_for_code(self, token: Token) -> Bool {
+  @reason_for(token) is not none
+    or (@values is :free_text and @codes.any(code => is_same_number(code.0, token)))
+}
+
 // Returns a convention with the model's values, and none of its codes.
 pub fn Model.blank_convention(self) -> Convention {
   match @values {

@@ -51,6 +51,22 @@ spec fn is_same_value(a: Str, b: Str) -> Bool {
     or (Number.parse(a.trim()) is some(value) and Number.parse(b.trim()) == value)
 }
 
+// Writes a real value as free text, which a spreadsheet may open and save before it's read.
+pub fn write_as_free_text(value: Str, width: Width?, codes: [(Str, Reason)]) -> Text? {
+  // However its numbers are then spelled, what was written isn't one of the codes.
+  claim if succeeds and result is some(written) {
+    every code in codes { not is_same_value(written, code.0) }
+  }
+
+  // No other value is refused as a code.
+  claim if succeeds and result is none {
+    any code in codes { is_same_value(value, code.0) }
+  }
+
+  plan = Plan.new(Convention.free_text(width, codes), [])
+  plan.write(:value(value)) catch :is_a_code(_) { return none }
+}
+
 // Plans from the source's declaration, as a user does to get the same codes for every file.
 pub fn plan_for_all(source: Convention, target: Convention) -> Plan {
   // No file can then hold an absence that the plan can't write.
