@@ -8,14 +8,14 @@
   ages? The export is refused. The value is never dropped, cut short or made absent.
 - **Should a cell remember whether its source held numbers or text?** It doesn't, so the target
   alone decides what's the same value. The categories 01 and 1 are both written as 1 in a field of
-  numbers of width 1. A real 999.0 is written to a field of text whose code is 999, though a
-  spreadsheet would make them the same. The alternative is to refuse both.
+  numbers of width 1. The alternative is to refuse that.
 - **May a range's end be written as its code?** A range such as 1e20 and up, or 9.97 to 9.99, has no
   whole number of at most 15 digits. So its reason gets a new code or is reported as lost, unless a
   single code is declared too. The alternative is to write an end as it was declared.
 
 ## Rules that must always hold
 1. A real value is never written as a code for absence, and never comes out as a different value.
+   In free text, it's never written as another spelling of a code's number either.
 2. An absence is never written as a real value.
 3. Two reasons are never written alike unless I asked for that. If the target can't keep them apart,
    I'm told before anything is written.

@@ -58,6 +58,9 @@ an absence that doesn't say why. Spaces around a cell are ignored, and case matt
 - **Real values.** `plan.write(cell)` and `plan.write_all(cells)` fail on a value that is one of the
   target's codes, isn't valid there, or is too wide. A value is written exactly as it was read,
   unless it only fits without its padding, or as a plain number, such as 42 for +042.0.
+- **Other spellings of a code.** Free text whose code is 999 also refuses a real `999.0` or `0999`
+  with `:is_a_code`, since a spreadsheet would make it the code. It still reads them as real values.
+  A listed category, such as `09` beside the code 9, is written.
 
 ## What's proved
 Planning and writing never panic. Everything else here is about calls that return.
@@ -91,8 +94,9 @@ Planning and writing never panic. Everything else here is about calls that retur
 **Writing**
 - A real value is never written as a code for absence, and an absence is never written as a real
   value. All that's written fits the width.
-- A valid value that isn't a code is written unchanged if it fits, and is always written if it fits
-  without its padding. One that's shortened is the same value, as the target compares them.
+- Free text refuses a value as a code exactly when it is one, or spells the same number as one.
+- Any other valid value that isn't a code is written unchanged if it fits, and is always written if
+  it fits without its padding. One that's shortened is the same value, as the target compares them.
 - A column is refused only if one of its cells is, and the first such cell is reported.
 
 **Where the proofs stop.** They take "the same number" and "in the range" from the package's own

@@ -58,13 +58,21 @@ pub fn write_as_free_text(value: Str, width: Width?, codes: [(Str, Reason)]) -> 
     every code in codes { not is_same_value(written, code.0) }
   }
 
-  // No other value is refused as a code.
-  claim if succeeds and result is none {
-    any code in codes { is_same_value(value, code.0) }
+  // Every spelling of a code is refused as one, and no other value is.
+  claim if Convention.free_text(width, codes) succeeds {
+    (succeeds and result is none) == any code in codes { is_same_value(value, code.0) }
   }
 
   plan = Plan.new(Convention.free_text(width, codes), [])
-  plan.write(:value(value)) catch :is_a_code(_) { return none }
+  prove every code in codes { plan.convention.reason_for(code.0) == code.1 }
+  written = plan.write(:value(value)) catch :is_a_code(_) { return none }
+  prove every code in codes { written.trim() != code.0.trim() }
+  prove written.trim() == value.trim()
+  prove every code: Text {
+    if plan.convention.reason_for(code) is not none { not is_same_value(written, code) }
+  }
+
+  written
 }
 
 // Plans from the source's declaration, as a user does to get the same codes for every file.

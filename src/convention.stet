@@ -293,6 +293,22 @@ pub fn Convention.reasons(self) -> List<Reason> {
 // Lists the single codes in the order that they were declared.
 pub fn Convention.codes(self) -> List<Code> { @declared.values() }
 
+// The numbers that a real value may not spell, though it would be read as real: a spreadsheet would
+// make 999.0 in free text into the code 999. Other fields need none, since they compare numbers by
+// value, or list each real value.
+internal fn Convention.reserved_numbers(self) -> Set<Number> {
+  claim every number: Number { result.has(number) == @reserves(number) }
+
+  if @values is not :any_text { return Set() }
+  Set.of(@codes().filter_map(code => Number.parse(code.text.trim())))
+}
+
+internal spec fn Convention.reserves(self, number: Number) -> Bool {
+  @values is :any_text and any code: Text {
+    @reason_for(code) is not none and Number.parse(code.trim()) == number
+  }
+}
+
 // Only a declared code is absent. Anything else is a real value, even if it's blank or out of
 // range.
 pub fn Convention.read(self, text: Str) -> Cell {

@@ -1,5 +1,6 @@
 // Writing cells to a target convention. Whatever would be lost is found when the plan is made.
 import ./convention { Convention }
+import ./number { Number }
 import ./reason { Cell, Reason }
 
 pub type Plan {
@@ -7,7 +8,12 @@ pub type Plan {
   pub readonly convention: Convention,
   // The code that each reason is written as.
   pub readonly codes: Map<Reason, Text>,
+  // These are kept so that the codes aren't parsed again for each cell.
+  reserved_numbers: Set<Number>,
 }
+  claim every number: Number {
+    @reserved_numbers.has(number) == @convention.reserves(number)
+  }
   claim every _, code in @codes {
     @convention.fits(code) and @convention.reason_for(code) is not none
   }
@@ -147,7 +153,7 @@ pub fn Plan.new(target: Convention, reasons: [Reason], merges: Merges = Map()) -
     }
   }
 
-  Plan { convention, codes }
+  Plan { reserved_numbers: convention.reserved_numbers(), convention, codes }
 }
 
 // Whether a code is the target's own for a reason, or is a safe new one if the target has none.
@@ -257,9 +263,8 @@ pub fn Plan.write(self, cell: Cell) -> Text fails Problem {
   claim never panics
   claim if succeeds { @is_faithful(cell, result) }
   claim if cell is :absent(reason) { fails == not @codes.has(reason) }
-  claim if cell is :value(value)
-      and @convention.read(value) is :value(_)
-      and @convention.is_valid(value) {
+  claim if cell is :value(value) { (fails :is_a_code(_)) == @could_be_code(value) }
+  claim if cell is :value(value) and not @could_be_code(value) and @convention.is_valid(value) {
     (if @convention.fits(value) { succeeds and result == value })
       and if @convention.fits(value.trim()) { succeeds }
   }
@@ -267,11 +272,18 @@ pub fn Plan.write(self, cell: Cell) -> Text fails Problem {
   match cell {
     :absent(reason) => @codes.get(reason) else fail :unplanned(reason)
     :value(value) => {
-      if @convention.reason_for(value) is not none { fail :is_a_code(value) }
+      if @passes_for_code(value) { fail :is_a_code(value) }
       if not @convention.is_valid(value) { fail :not_valid(value) }
       @convention.fitted(value) else fail :too_wide(value)
     }
   }
+}
+
+// Whether a real value is a code, or could become one in a spreadsheet.
+fn Plan.passes_for_code(self, value: Str) -> Bool {
+  if @convention.reason_for(value) is not none { return true }
+  if @reserved_numbers.is_empty() { return false }
+  Number.parse(value.trim()) is some(number) and @reserved_numbers.has(number)
 }
 
 // Writes a whole column, or else fails at the first cell that can't be written.
@@ -303,9 +315,14 @@ pub fn Plan.write_all(self, cells: [Cell]) -> List<Text> fails BadCell {
 // Whether a reader of the plan's convention would take this text for this cell.
 spec fn Plan.is_faithful(self, cell: Cell, text: Str) -> Bool {
   @convention.fits(text) and match cell {
-    :value(value) => @convention.read(text) is :value(_)
-      and @convention.is_valid(text)
-      and @convention.is_same(text, value)
+    :value(value) =>
+      not @could_be_code(text) and @convention.is_valid(text) and @convention.is_same(text, value)
     :absent(reason) => @convention.read(text) is :absent(_) and @codes.get(reason) == text
   }
+}
+
+// Whether a text is read as absent, or would be if a spreadsheet spelled its number another way.
+spec fn Plan.could_be_code(self, text: Str) -> Bool {
+  @convention.read(text) is :absent(_)
+    or (Number.parse(text.trim()) is some(number) and @convention.reserves(number))
 }
