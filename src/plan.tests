@@ -64,6 +64,33 @@ test "a padded number keeps its own spelling if the plain one is too wide" {
   expect Plan.new(Convention.numbers(width: 3), []).write(:value("1e9 ")) == "1e9"
 }
 
+test "a number loses the zero before its point if only that fits" {
+  plan = Plan.new(Convention.numbers("-1", "1", width: 3), [])
+  expect plan.write(:value(each("-0.5", "-.50"))) == "-.5"
+  expect plan.write(:value(each("0.25", ".250"))) == ".25"
+  expect plan.write(:value("0.50")) == "0.5"
+  expect plan.write(:value("0.125")) fails :too_wide("0.125")
+
+  narrow_plan = Plan.new(Convention.numbers("-1", "1", width: 2), [])
+  expect narrow_plan.write(:value(each("0.5", ".50", "5e-1"))) == ".5"
+}
+
+test "a number isn't shortened into a code, or given an exponent" {
+  target = Convention.numbers("-1", "5000", width: 3, codes: [("-.5", :unknown)])
+  plan = Plan.new(target, [:unknown])
+  expect plan.write(:value("-0.5")) fails :is_a_code("-0.5")
+  expect plan.write(:value("1000")) fails :too_wide("1000")
+}
+
+test "a padded number keeps its exponent, even if it would fit with no zero before its point" {
+  expect Plan.new(Convention.numbers(width: 4), []).write(:value(" 5e-3")) == "5e-3"
+}
+
+test "a field of text keeps the zero before a point" {
+  target = each(Convention.free_text(width: 2), Convention.categories(["0.5"], width: 2))
+  expect Plan.new(target, []).write(:value("0.5")) fails :too_wide("0.5")
+}
+
 test "a number with an exponent is spelled out if only that fits" {
   plan = Plan.new(Convention.numbers(width: 4), [])
   expect plan.write(:value("1.0e3")) == "1000"
