@@ -241,3 +241,31 @@ test "any text is either refused or written as a real value" (
   expect written.trim() == text.trim()
     or (written.to_float() is some(number) and text.trim().to_float() == number)
 }
+
+// This tries every short text, so it needs no list of the forms that a number can be shortened to.
+test "a number is too wide exactly when it doesn't fit as it is, or in any way with no exponent" {
+  var texts: List<Text> = [""], numbers = List<(Text, F64)>()
+  for _ in 0..5 {
+    texts = texts.flat_map(text => "015+-.e".char_list().map(char => Text("{text}{char}")))
+    for text in texts {
+      // Adding zero turns -0 into 0.
+      if text.to_float() is some(value) { numbers.push((text, value + 0.0)) }
+    }
+  }
+
+  for width in 1..=4 {
+    plan = Plan.new(Convention.numbers(width: width), [])
+    fitting = numbers.filter(((text, _)) => text.size <= width and not text.has('e'))
+    fitting_values = Set.of(fitting.map(((_, value)) => value.bits()))
+    for (text, value) in numbers {
+      if text.size <= width {
+        expect plan.write(:value(text)) == text
+      } else if fitting_values.has(value.bits()) {
+        written = plan.write(:value(text))
+        expect written.size <= width and written.to_float() == value and not written.has('e')
+      } else {
+        expect plan.write(:value(text)) fails :too_wide(text)
+      }
+    }
+  }
+}

@@ -164,5 +164,9 @@ pub fn Model.fitted(self, token: Token) -> Text? {
   }
 
   spellings.push(token.bare)
+  if @values is :numbers(_) and token.tenths is some(tenths) and 1 <= tenths.abs() <= 9 {
+    spellings.push(if tenths < 0 { "-.{-tenths}" } else { ".{tenths}" })
+  }
+
   spellings.first_where(text => @fits(text))
 }
