@@ -42,8 +42,10 @@
   no code for unspecified and no room for one.
 - `:other("unknown")` prints as `:unknown` does, but is a different reason, and gets its own code.
 - Merges don't chain: if A is merged into B, and B into C, then A is written as B.
-- A number that's too wide is written in its plain form, as 42 for 042, or else in its own spelling
-  without padding, as with .5 and 1e9. No other form is tried, so 0.5 doesn't fit a width of 2.
+- In a field of numbers, a value that's too wide is written in its plain form, as 42 for 042, or else
+  in its own spelling without padding, as with 1e9, or else in its plain form without the zero
+  before its point, as .5 for 0.50. It's never rounded or given an exponent, so 1000 doesn't fit a
+  width of 3.
 - A width counts characters. Only ASCII whitespace counts as padding.
 - A number has a decimal point and no grouping, so `1,000` and `9,9` are text. So is one whose
   size needs an exponent at or past the limits of 64 bits.

@@ -57,7 +57,8 @@ an absence that doesn't say why. Spaces around a cell are ignored, and case matt
   unspecified. Or choose for yourself, as in `merges: Map.of_pairs([(:refused, :unknown)])`.
 - **Real values.** `plan.write(cell)` and `plan.write_all(cells)` fail on a value that is one of the
   target's codes, isn't valid there, or is too wide. A value is written exactly as it was read,
-  unless it only fits without its padding, or as a plain number, such as 42 for +042.0.
+  unless it only fits without its padding, as a plain number, such as 42 for +042.0, or without the
+  zero before its point, such as -.5 for -0.5.
 - **Other spellings of a code.** Free text whose code is 999 also refuses a real `999.0` or `0999`
   with `:is_a_code`, since a spreadsheet would make it the code. It still reads them as real values.
   A listed category, such as `09` beside the code 9, is written.
@@ -108,6 +109,7 @@ tested, as is the order of two fractions, and which texts aren't numbers.
 - The details of a refusal.
 - That a loss names the last reasons, and no more than it has to, and that a plan with its remedy
   succeeds.
-- Which codes are preferred, and that a number is written if it fits only in its plain form.
+- Which codes are preferred, and that a number is written if it fits only in its plain form, with
+  or without the zero before its point.
 - Which values are suspected, and that a suspect's index is that of its first cell. Suspicion is a
   guess, so it can miss a code or flag a real value.

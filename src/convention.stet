@@ -377,12 +377,15 @@ internal fn Convention.fitted(self, text: Str) -> Text? {
 
   if @fits(text) { return text }
 
-  if @values.meaning(text) is :number(number)
-      and number.plain_text(text.size) is some(plain)
-      and @fits(plain) {
+  meaning = @values.meaning(text)
+  if meaning is :number(number) and number.plain_text(text.size) is some(plain) and @fits(plain) {
     return plain
   }
 
   // A number's own spelling can be the shorter one, as with .5 and 1e9.
-  if @fits(text.trim()) { text.trim() } else { none }
+  if @fits(text.trim()) { return text.trim() }
+
+  :number(number) = meaning else return none
+  fraction = try number.fraction_text(text.size)
+  if @fits(fraction) { fraction } else { none }
 }

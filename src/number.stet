@@ -146,6 +146,22 @@ pub fn Number.plain_text(self, max_size: Size) -> Text? {
   if text.size <= max_size { text } else { none }
 }
 
+// Spells a fraction between -1 and 1 as plain_text does, but with no zero before its point, as in
+// .5 and -.05. Any other number has no such zero to lose.
+pub fn Number.fraction_text(self, max_size: Size) -> Text? {
+  claim if result is some(text) { Number.parse(text.trim()) == self }
+
+  if @sign == 0 or not -max_size <= @point <= 0 { return none }
+
+  zeros = "0".repeat(-@point)
+  unsigned = ".{zeros}{@digits}"
+  spec without_sign = unsigned
+  text = if @sign < 0 { "-{unsigned}" } else { unsigned }
+  prove text.trim() == text
+  proof digits_read_back(self, text, without_sign, [], zeros.bytes + @digits.bytes, -@point)
+  if text.size <= max_size { text } else { none }
+}
+
 // Rounds down to a whole number, and moves one that's past a limit to that limit.
 pub fn Number.floor_within(self, limit: Size) -> Int {
   claim result == max(-limit, min(@floor(), limit))

@@ -48,6 +48,7 @@ test "a huge exponent costs nothing" {
   expect number("9").is_below(number("1e999999999999"))
   expect number("1e999999999999").plain_text(80) is none
   expect number("1e-999999999999").plain_text(80) is none
+  expect number("1e-999999999999").fraction_text(80) is none
   expect Number.parse("1e9223372036854775807") is none
 }
 

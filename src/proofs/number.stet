@@ -137,7 +137,7 @@ proof fn digits_read_back(
 
   require text.bytes == if number.sign < 0 { ['-'] + unsigned.bytes } else { unsigned.bytes }
   require unsigned.bytes == if fraction is some(places) { whole + ['.'] + places } else { whole }
-  require whole.size > 0, are_digits(written), whole.size - zeros == number.point
+  require written.size > 0, are_digits(written), whole.size - zeros == number.point
   require 0 <= zeros <= written.size - number.digits.size
   require written[zeros..zeros + number.digits.size] == number.digits.bytes
   require every i in 0..written.size {
@@ -148,7 +148,7 @@ proof fn digits_read_back(
 
   prove are_digits(whole)
   prove every byte in unsigned.bytes { byte == '.' or '0' <= byte <= '9' }
-  prove '0' <= unsigned[0] <= '9'
+  prove unsigned[0] == '.' or '0' <= unsigned[0] <= '9'
   prove text.starts_with("-") == (number.sign < 0)
   prove unsigned.bytes.find_in(exponent_marks) is none
   prove unsigned.bytes.find('.') == if fraction is none { none } else { some(whole.size) }
