@@ -172,14 +172,68 @@ test "a later range is used if the first has no whole number that fits" {
   expect Plan.new(target, [:unknown]).codes.values() == ["8"]
 }
 
-test "a range with no whole number of at most 15 digits needs a code declared in it" {
-  (low, high) = each(("1e20", "1e30"), ("-999.25", "-999.25"))
+test "a range with no whole number of at most 15 digits gives its end, unless there's a code" {
+  (low, high) = each(("1e20", "1e30"), ("-999.25", "-999.25"), ("1e15", "9999999999999999"))
   var target = Convention.numbers()
   target.declare_range(:unknown, low, high)
-  expect Plan.new(target, [:unknown]) fails Loss { reasons: [:unknown], remedy: none }
+  expect Plan.new(target, [:unknown]).write(:absent(:unknown)) == high
 
   target.declare(low, :unknown)
   expect Plan.new(target, [:unknown]).write(:absent(:unknown)) == low
+}
+
+// Returns what unknown is written as, once these ranges are declared for it.
+fn unknown_among(take target: Convention, ranges: [(Str?, Str?)]) -> Text {
+  for (low, high) in ranges { target.declare_range(:unknown, low, high) }
+  Plan.new(target, [:unknown]).write(:absent(:unknown))
+}
+
+test "a range's high end is written, unless it's another reason's code" {
+  var target = Convention.numbers("0", "4", width: 4, new_codes: each(:allowed, :forbidden))
+  target.declare_range(:unknown, "9.97", "9.99")
+  expect Plan.new(target, [:unknown]).codes.values() == ["9.99"]
+
+  target.declare("9.99", :refused)
+  expect Plan.new(target, [:unknown, :refused]).codes.values() == ["9.97", "9.99"]
+}
+
+test "an end is spelled as it was declared, or else shortened, or else passed over" {
+  target = Convention.numbers("0", "4", width: 3, new_codes: :forbidden)
+  expect unknown_among(target, [("9.70", "9.90")]) == "9.9"
+  expect unknown_among(target, [("9.70", "9.99")]) == "9.7"
+  expect unknown_among(target, [("-0.7", "-0.5")]) == "-.5"
+  expect unknown_among(target, [("1000", " 2E3")]) == "2E3"
+  expect unknown_among(Convention.numbers("0", "4"), [("9.7", " +9.90")]) == " +9.90"
+}
+
+test "a reason needs a new code if no end fits" {
+  ends: List<(Str?, Str?)> = [("9.97", "9.99")]
+  expect unknown_among(Convention.numbers("0", "4", width: 3), ends) == "9"
+  expect unknown_among(
+    Convention.numbers("0", "4", width: 3, new_codes: :forbidden),
+    ends,
+  ) fails Loss { reasons: [:unknown], remedy: none }
+}
+
+test "an end is written only if no range has a whole number" {
+  target = Convention.numbers("-100", "100")
+  expect unknown_among(target, [("1e20", none)]) == "1e20"
+  expect unknown_among(target, [("990.5", "999.5")]) == "999"
+  expect unknown_among(target, [("1e20", none), ("98.5", "99.5")]) == "99"
+}
+
+test "the first end outside the valid range is written, or else the first of all" {
+  target = Convention.numbers("0", "4")
+  expect unknown_among(target, [("1.1", "1.2"), ("9.1", "9.2"), ("8.1", "8.2")]) == "9.2"
+  expect unknown_among(target, [("2.1", "2.2"), ("1.1", "1.2")]) == "2.2"
+}
+
+test "an end can be the code for unspecified in a remedy" {
+  var target = Convention.numbers("0.5", "4", width: 4, new_codes: :forbidden)
+  target.declare_range(:unspecified, "0.25", "0.75")
+  merges: Merges = Map.of_pairs([(:refused, :unspecified)])
+  expect loss_of(target, [:refused]) == Loss { reasons: [:refused], remedy: merges }
+  expect Plan.new(target, [:refused], merges).write(:absent(:refused)) == "0.25"
 }
 
 test "the target decides whether two spellings are one value, whatever the source did" {
