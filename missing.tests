@@ -47,10 +47,15 @@ fn Field.expect_codes(self, plan: Plan, wanted: [Reason], merges: Merges) -> Mod
       continue
     }
 
-    token = whole(code.to_int() else panic("a code that isn't declared singly is a whole number"))
+    from_ranges = @model.whole_codes(meant)
+    if from_ranges.is_empty() and @model.end_code(meant) is some(end) {
+      expect code == end
+      continue
+    }
+
+    token = whole(code.to_int() else panic("a code that wasn't declared is a whole number"))
     expect code == token.bare and @model.fits(code) and code.trim_prefix("-").size <= 15
 
-    from_ranges = @model.own_codes(meant)
     if from_ranges.is_empty() {
       expect planned.is_spare(token)
       planned.codes.push((token, meant))
@@ -83,13 +88,13 @@ fn Field.expect_safe(self, plan: Plan, wanted: [Reason], merges: Merges) {
 
 fn Field.expect_export(self, wanted: [Reason], merges: Merges = Map()) {
   meant = Set.of(wanted.map(reason => merges.get(reason) else reason)).keys()
-  uncoded = meant.filter(reason => @model.own_codes(reason).is_empty())
+  uncoded = meant.filter(reason => not @model.has_code(reason))
   spare = @model.spare_count()
 
   plan = Plan.new(@convention, wanted, merges) catch loss {
     expect uncoded.size > spare
 
-    has_unspecified = not @model.own_codes(:unspecified).is_empty()
+    has_unspecified = @model.has_code(:unspecified)
     expect (loss.remedy is not none) == (spare > 0 or has_unspecified)
     remedy = loss.remedy else {
       expect loss.reasons == uncoded
@@ -224,6 +229,31 @@ test "every field of one digit agrees with the model" {
       }
     }
   }
+}
+
+// Tenths on both sides of 0 and of 1, so that a short range may or may not have a whole number.
+type Fraction = Int where -9 <= it <= 15
+type Stretch = Int where 0 <= it <= 4
+
+data ShortRange { low: Fraction, stretch: Stretch, spelling: Spelling, is_padded: Bool }
+
+fn ShortRange.ends(self) -> Ends {
+  Ends { low: @low, high: @low + @stretch, spelling: @spelling, is_padded: @is_padded }
+}
+
+// Other generated ranges nearly always have a whole number, so their ends are seldom written.
+test "an export from short ranges agrees with the model" (
+  valid: (Fraction, Fraction),
+  width: Narrow?,
+  new_codes: NewCodes,
+  ranges: List<(ShortRange, Pick)>,
+  singles: List<(Fraction, Pick)>,
+) {
+  values = Values.numbers(Ends { low: min(valid.0, valid.1), high: max(valid.0, valid.1) })
+  declarations = ranges.map(((range, pick)) => Declaration.range(range.ends(), reasons[pick]))
+    + singles.map(((tenths, pick)) => Declaration.single(spelled(tenths), reasons[pick]))
+
+  Field.new(Model { values, width, new_codes }, declarations).expect_export(reasons)
 }
 
 test "any text is either refused or written as a real value" (

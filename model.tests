@@ -28,13 +28,19 @@ pub fn spelled(tenths: Int, spelling: Spelling = :plain) -> Token {
 pub fn whole(number: Int) -> Token { spelled(number * 10) }
 
 // A range in tenths. An end that's none is open.
-pub data Ends { low: Int?, high: Int? }
+pub data Ends { low: Int?, high: Int?, spelling: Spelling = :plain, is_padded: Bool = false }
 
 pub fn Ends.has(self, token: Token) -> Bool {
   token.tenths is some(tenths) and (@low else tenths) <= tenths <= (@high else tenths)
 }
 
-fn end_text(end: Int?) -> Text? { end.map(tenths => spelled(tenths).bare) }
+fn Ends.token(self, end: Int?) -> Token? {
+  end.map(tenths => Token { ..spelled(tenths, @spelling), is_padded: @is_padded })
+}
+
+fn Ends.texts(self) -> (Text?, Text?) {
+  (@token(@low).map(token => token.text()), @token(@high).map(token => token.text()))
+}
 
 pub type Values = numbers(Ends) | categories(List<Token>) | free_text
 
@@ -80,7 +86,7 @@ pub fn Model.passes_for_code(self, token: Token) -> Bool {
 pub fn Model.blank_convention(self) -> Convention {
   match @values {
     :numbers(ends) => {
-      (low, high) = (end_text(ends.low), end_text(ends.high))
+      (low, high) = ends.texts()
       Convention.numbers(low, high, @width, new_codes: @new_codes)
     }
     :categories(names) => {
@@ -106,7 +112,7 @@ pub fn Model.declare(edit self, edit field: Convention, declaration: Declaration
       if @single_reason(code) is none { @codes.push((code, reason)) }
     }
     :range(ends, reason) => {
-      (low, high) = (end_text(ends.low), end_text(ends.high))
+      (low, high) = ends.texts()
       if @values is not :numbers(_) {
         expect field.declare_range(reason, low, high) fails :range_in_text_field
       } else if @ranges.first_where(
@@ -130,12 +136,36 @@ fn overlap(a: Ends, b: Ends) -> Bool {
 // enough whole numbers of some kind, it has enough of them here.
 const whole_numbers: List<Token> = List.filled_by(1121, index => whole(index - 110))
 
-// The codes that may stand for a reason which the field declares, or none if it has no such code.
-pub fn Model.own_codes(self, reason: Reason) -> List<Token> {
-  if @codes.first_where(code => code.1 == reason) is some(code) { return [code.0] }
+// Whether a reason can be written without a new code.
+pub fn Model.has_code(self, reason: Reason) -> Bool {
+  @codes.any(code => code.1 == reason)
+    or not @whole_codes(reason).is_empty()
+    or @end_code(reason) is not none
+}
+
+// The whole numbers that fit and stand for a reason, if it has a range.
+pub fn Model.whole_codes(self, reason: Reason) -> List<Token> {
   if not @ranges.any(range => range.1 == reason) { return [] }
 
   whole_numbers.filter(token => @fits(token.bare) and @reason_for(token) == reason)
+}
+
+// The end that's written for a reason that has neither a single code nor a whole number.
+pub fn Model.end_code(self, reason: Reason) -> Text? {
+  var first: Text? = none
+  for (ends, its_reason) in @ranges {
+    if its_reason != reason { continue }
+
+    for end in [ends.high, ends.low] {
+      token = ends.token(end) else continue
+      written = @fitted(token) else continue
+      if (@single_reason(token) else reason) != reason { continue }
+      if not @is_valid(token) { return written }
+      if first is none { first = written }
+    }
+  }
+
+  first
 }
 
 // Whether a whole number may be chosen as a new code.

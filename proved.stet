@@ -98,6 +98,24 @@ pub fn codes_of(target: Convention, first: Reason, second: Reason) -> (Text, Tex
   (plan.write(:absent(first)), plan.write(:absent(second)))
 }
 
+// Adds a range of codes to any target, and returns what its reason is written as, or none if it's
+// lost.
+pub fn code_with_range(edit target: Convention, reason: Reason, low: Str?, high: Str?) -> Text? {
+  // If either end would do as a code, there's no loss, and no code is made up: someone who has only
+  // the target's codebook can read what's written.
+  claim if succeeds and (is_code_for(low, reason, target) or is_code_for(high, reason, target)) {
+    is_code_for(result, reason, target)
+  }
+
+  target.declare_range(reason, low, high)
+  plan = Plan.new(target, [reason]) catch _ { return none }
+  plan.write(:absent(reason)) catch _ { none }
+}
+
+spec fn is_code_for(text: Str?, reason: Reason, target: Convention) -> Bool {
+  text is some(code) and target.fits(code) and target.read(code) == :absent(reason)
+}
+
 // Chooses a code for a field that's declared by its ends alone. The claims are in the user's own
 // terms, so they don't share the package's definitions of a range, a width or a safe code.
 pub fn code_between(
