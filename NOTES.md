@@ -9,9 +9,6 @@
 - **Should a cell remember whether its source held numbers or text?** It doesn't, so the target
   alone decides what's the same value. The categories 01 and 1 are both written as 1 in a field of
   numbers of width 1. The alternative is to refuse that.
-- **May a range's end be written as its code?** A range such as 1e20 and up, or 9.97 to 9.99, has no
-  whole number of at most 15 digits. So its reason gets a new code or is reported as lost, unless a
-  single code is declared too. The alternative is to write an end as it was declared.
 
 ## Rules that must always hold
 1. A real value is never written as a code for absence, and never comes out as a different value.
@@ -26,12 +23,19 @@
 
 ## Other rules
 - A chosen code has at most 15 digits, even in a wider field, because statistics programs hold
-  numbers as floats and could merge longer ones. Single declared codes and real values have no such
-  limit.
+  numbers as floats and could merge longer ones. Single declared codes, a range's ends and real
+  values have no such limit.
 - A blank or a fraction is never chosen as a code. It's written only if the target declares it.
 - If a reason has several codes, the first that was declared is written. If it has only a range, a
   whole number of at most 15 digits is chosen from that range, outside the valid range where there
-  is one. If none of its ranges has such a number that fits, it needs a new code.
+  is one.
+- If none of a reason's ranges has such a number that fits, one of their ends is written. Ranges are
+  taken in the order declared, and each one's high end before its low end. An end is spelled as it
+  was declared, or shortened as a real value would be. One that still doesn't fit, or is another
+  reason's single code, is passed over. Of the rest, the first outside the valid range is written,
+  or else the first. If none is left, the reason needs a new code.
+- Such an end is the target's own code. It's written even where new codes are forbidden, and can be
+  the code for unspecified in a remedy.
 - Even in a field of text, 9 isn't chosen if a category or a code is another spelling of it, such as
   09, since a spreadsheet would make them the same.
 - A single code inside a declared range keeps its own reason. Two ranges with different reasons
@@ -42,8 +46,8 @@
   no code for unspecified and no room for one.
 - `:other("unknown")` prints as `:unknown` does, but is a different reason, and gets its own code.
 - Merges don't chain: if A is merged into B, and B into C, then A is written as B.
-- In a field of numbers, a value that's too wide is written in its plain form, as 42 for 042, or else
-  in its own spelling without padding, as with 1e9, or else in its plain form without the zero
+- In a field of numbers, a value that's too wide is written in its plain form, as 42 for 042, or
+  else in its own spelling without padding, as with 1e9, or else in its plain form without the zero
   before its point, as .5 for 0.50. It's never rounded or given an exponent, so 1000 doesn't fit a
   width of 3.
 - A width counts characters. Only ASCII whitespace counts as padding.

@@ -46,10 +46,12 @@ an absence that doesn't say why. Spaces around a cell are ignored, and case matt
 `Plan.new(target, reasons)` settles every code before anything is written. Give it
 `missing.reasons_in(cells)`, or `source.reasons()` to get the same codes for every file.
 
-- **Codes.** A reason gets the target's own code if it has one. Otherwise it gets a whole number that
-  fits the width and lies outside the valid range: 999, 998, 997, or else -9, -8, -7, or else any
-  that's left. `new_codes: :unsigned` rules out negative ones, and `:forbidden` rules out all. No
-  code is chosen for free text, or for numbers with no range, since any might be real.
+- **The target's own codes.** A reason gets its first single code, or else a whole number from one
+  of its ranges, or else a range's end, such as 9.99 for 9.97 to 9.99.
+- **New codes.** A reason that has none of those gets a whole number that fits the width and lies
+  outside the valid range: 999, 998, 997, or else -9, -8, -7, or else any that's left.
+  `new_codes: :unsigned` rules out negative ones, and `:forbidden` rules out all. No code is chosen
+  for free text, or for numbers with no range, since any might be real.
 - **The codebook.** `plan.codes` gives the code that each reason is written as, and
   `plan.convention` reads the result. After a merge, a code means the reason that was kept.
 - **Losses.** If there are too few codes, `Plan.new` fails with a `Loss`, whose `reasons` are the
@@ -80,8 +82,8 @@ Planning and writing never panic. Everything else here is about calls that retur
   column's order, and a count covers all the equal cells from the suspect's index on.
 
 **Planning**
-- A reason gets the target's own code if there is one. In a range of codes, only a whole number that
-  fits and has at most 15 digits counts as one.
+- A reason gets the target's own code if there is one. In a range of codes, that's a whole number
+  that fits and has at most 15 digits, or else an end that fits and isn't another reason's code.
 - A new code fits the width, lies outside the valid range, isn't in use, has at most 15 digits and
   obeys `new_codes`.
 - A plan succeeds whenever there's such a new code for each reason that needs one. In a field of
@@ -109,7 +111,8 @@ tested, as is the order of two fractions, and which texts aren't numbers.
 - The details of a refusal.
 - That a loss names the last reasons, and no more than it has to, and that a plan with its remedy
   succeeds.
-- Which codes are preferred, and that a number is written if it fits only in its plain form, with
-  or without the zero before its point.
+- Which codes are preferred, and how a range's end is spelled.
+- That a number or an end is written if it fits only in its plain form, with or without the zero
+  before its point.
 - Which values are suspected, and that a suspect's index is that of its first cell. Suspicion is a
   guess, so it can miss a code or flag a real value.

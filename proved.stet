@@ -108,7 +108,11 @@ pub fn code_with_range(edit target: Convention, reason: Reason, low: Str?, high:
   }
 
   target.declare_range(reason, low, high)
-  plan = Plan.new(target, [reason]) catch _ { return none }
+  plan = Plan.new(target, [reason]) catch loss {
+    prove loss.reasons[0] == reason
+    return none
+  }
+
   plan.write(:absent(reason)) catch _ { none }
 }
 

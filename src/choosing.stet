@@ -1,7 +1,8 @@
 // Which codes a convention can write, both from those that it declares and beyond them.
 part of convention
 
-// Returns the first code that was declared for a reason, or else a number from one of its ranges.
+// Returns the first code that was declared for a reason, or else a whole number from one of its
+// ranges, or else one of their ends.
 internal fn Convention.code_for(self, reason: Reason) -> Text? {
   claim (result is not none) == @has_code_for(reason)
   claim if result is some(code) { @fits(code) and @reason_for(code) == reason }
@@ -9,7 +10,11 @@ internal fn Convention.code_for(self, reason: Reason) -> Text? {
     result == first.text
   }
 
-  // A range's code could be mistaken for a real value only if all of its codes could.
+  claim if not @has_single_code(reason) and @has_whole_code(reason) {
+    any number: CodeNumber { result == "{number}" }
+  }
+
+  // A range's code could be mistaken for a real value only if all of its whole numbers could.
   claim if result is some(code) and @is_valid(code) and not @has_single_code(reason) {
     every number: CodeNumber {
       if @stands_for(number, reason) { @is_valid("{number}") }
@@ -17,6 +22,24 @@ internal fn Convention.code_for(self, reason: Reason) -> Text? {
   }
 
   if @codes().first_where(code => code.reason == reason) is some(code) { return code.text }
+  if @whole_code(reason) is some(number) { return "{number}" }
+  @end_code(reason)
+}
+
+// Returns a whole number from a reason's ranges, outside the valid range if there's one.
+fn Convention.whole_code(self, reason: Reason) -> CodeNumber? {
+  proved require not @has_single_code(reason)
+  claim if result is some(number) {
+    @stands_for(number, reason)
+  } else {
+    not @has_whole_code(reason)
+  }
+
+  claim if result is some(code) and @is_valid("{code}") {
+    every number: CodeNumber {
+      if @stands_for(number, reason) { @is_valid("{number}") }
+    }
+  }
 
   ranges = @code_ranges.filter(codes => codes.reason == reason).map(codes => codes.range)
   if ranges.is_empty() { return none }
@@ -25,7 +48,6 @@ internal fn Convention.code_for(self, reason: Reason) -> Text? {
   valid = @valid_spans()
 
   // The spans leave just the reason's own numbers free, as ranges with other reasons can't overlap.
-  prove not @has_single_code(reason)
   prove every number: CodeNumber {
     @stands_for(number, reason) == @is_free(number, ranges, single_codes)
       and (@stands_for(number, reason) and not @is_valid("{number}"))
@@ -37,17 +59,88 @@ internal fn Convention.code_for(self, reason: Reason) -> Text? {
       == any codes in @code_ranges { codes.reason == reason and codes.range.has_whole(number) }
   }
 
-  number = try (@first_free(ranges, single_codes + valid) else @first_free(ranges, single_codes))
-  "{number}"
+  @first_free(ranges, single_codes + valid) else @first_free(ranges, single_codes)
+}
+
+// Returns the first end of a reason's ranges that can be written, outside the valid range if
+// there's one.
+fn Convention.end_code(self, reason: Reason) -> Text? {
+  proved require not @has_single_code(reason)
+  claim (result is not none) == @has_end_code(reason)
+  claim if result is some(code) { @fits(code) and @reason_for(code) == reason }
+
+  // It could be mistaken for a real value only if every end that can be written could.
+  claim if result is some(code) and @is_valid(code) {
+    every codes in @code_ranges {
+      every end in codes.ends {
+        if @can_write_end(end, reason) { @is_valid(end) }
+      }
+    }
+  }
+
+  ranges = @code_ranges.filter(codes => codes.reason == reason)
+  ends = ranges.flat_map(codes => codes.ends)
+  prove every codes in ranges {
+    every end in codes.ends { ends.has(end) }
+  }
+
+  prove every codes in @code_ranges {
+    if codes.reason == reason {
+      every end in codes.ends { ends.has(end) }
+    }
+  }
+
+  // The reason has no single code, so an end that is one belongs to another reason.
+  own = ends.filter(end => not @declared.has(@values.meaning(end)))
+  prove every end in own {
+    any codes in @code_ranges { codes.reason == reason and codes.ends.has(end) }
+  }
+
+  prove every end in own { @reason_for(end) == reason }
+  prove every codes in @code_ranges {
+    every end in codes.ends {
+      if @reason_for(end) == reason {
+        codes.reason == reason and not @declared.has(@values.meaning(end))
+      }
+    }
+  }
+
+  prove every codes in @code_ranges {
+    every end in codes.ends {
+      if @reason_for(end) == reason { own.has(end) }
+    }
+  }
+
+  written = own.filter_map(end => @fitted(end))
+  prove every code in written {
+    any end in own { @fitted(end) == code }
+  }
+
+  prove every code in written { @fits(code) and @reason_for(code) == reason }
+  written.first_where(code => not @is_valid(code)) else written.first()
 }
 
 // Whether a reason can be written without a new code.
 internal spec fn Convention.has_code_for(self, reason: Reason) -> Bool {
-  @has_single_code(reason) or any number: CodeNumber { @stands_for(number, reason) }
+  @has_single_code(reason) or @has_whole_code(reason) or @has_end_code(reason)
 }
 
 spec fn Convention.has_single_code(self, reason: Reason) -> Bool {
   any _, code in @declared { code.reason == reason }
+}
+
+spec fn Convention.has_whole_code(self, reason: Reason) -> Bool {
+  any number: CodeNumber { @stands_for(number, reason) }
+}
+
+spec fn Convention.has_end_code(self, reason: Reason) -> Bool {
+  any codes in @code_ranges {
+    any end in codes.ends { @can_write_end(end, reason) }
+  }
+}
+
+spec fn Convention.can_write_end(self, end: Str, reason: Reason) -> Bool {
+  @reason_for(end) == reason and @fitted(end) is not none
 }
 
 spec fn Convention.stands_for(self, number: CodeNumber, reason: Reason) -> Bool {

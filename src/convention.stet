@@ -28,11 +28,17 @@ pub type Convention {
   }
   claim @values is :numbers(_) or @code_ranges.is_empty()
   claim every codes in @code_ranges { not codes.range.is_empty() }
+  claim every codes in @code_ranges {
+    every end in codes.ends {
+      Number.parse(end.trim()) is some(number) and codes.range.has(number)
+    }
+  }
   claim every a in @code_ranges {
     every b in @code_ranges { a.reason == b.reason or not a.range.overlaps(b.range) }
   }
 
-data CodeRange { range: Range, reason: Reason }
+// The ends are spelled as they were declared, with the high one first, in case one is written.
+data CodeRange { range: Range, reason: Reason, ends: List<Text> }
 
 // The real values that a field can hold.
 type Values = numbers(Range) | categories(Set<Text>) | any_text
@@ -263,6 +269,10 @@ pub fn Convention.declare_range(edit self, reason: Reason, low: Str? = none, hig
     }
   }
 
+  // Either end can be written, if the reason has no better code.
+  claim if succeeds and low is some(end) and @can_write_end(end, reason) { @has_code_for(reason) }
+  claim if succeeds and high is some(end) and @can_write_end(end, reason) { @has_code_for(reason) }
+
   if @values is not :numbers(_) { fail :range_in_text_field }
 
   range = parse_range(low, high)
@@ -272,7 +282,10 @@ pub fn Convention.declare_range(edit self, reason: Reason, low: Str? = none, hig
     }
   }
 
-  @code_ranges.push(CodeRange { range, reason })
+  var ends = List<Text>()
+  if high is some(end) { ends.push(end) }
+  if low is some(end) { ends.push(end) }
+  @code_ranges.push(CodeRange { range, reason, ends })
 }
 
 // Lists the reasons that a cell of this field can be read as.

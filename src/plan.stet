@@ -133,7 +133,12 @@ pub fn Plan.new(target: Convention, reasons: [Reason], merges: Merges = Map()) -
     }
 
     prove if spare.size > 0 { target.may_choose(spare[0]) }
-    fail shortage(target, uncoded, spare.size, merges)
+    prove every lost in uncoded {
+      any reason in reasons { merged(reason, merges) == lost }
+    }
+
+    has_fallback = target.code_for(:unspecified) is not none
+    fail shortage(uncoded, spare.size, has_fallback, merges)
   }
 
   convention = with_new_codes(target, uncoded, spare)
@@ -213,15 +218,15 @@ spec fn is_enough(
 fn merged(reason: Reason, merges: Merges) -> Reason { merges.get(reason) else reason }
 
 // Reports that only spare_count of the uncoded reasons can have a code. The remedy never passes one
-// reason off as another, so it needs a code for unspecified, which may take one of the spare ones.
-fn shortage(target: Convention, uncoded: [Reason], spare_count: Size, merges: Merges) -> Loss {
+// reason off as another, so it needs a code for unspecified. That takes one of the spare ones,
+// unless the target has its own as a fallback.
+fn shortage(uncoded: [Reason], spare_count: Size, has_fallback: Bool, merges: Merges) -> Loss {
   proved require spare_count < uncoded.size and uncoded.all_distinct(reason => reason)
-  proved require every reason in uncoded { not target.has_code_for(reason) }
+  proved require not (has_fallback and uncoded.has(:unspecified))
   claim not result.reasons.is_empty() and every reason in result.reasons { uncoded.has(reason) }
   claim result.gives_up_no_more(merges)
-  claim (result.remedy is not none) == (spare_count > 0 or target.has_code_for(:unspecified))
+  claim (result.remedy is not none) == (spare_count > 0 or has_fallback)
 
-  has_fallback = target.code_for(:unspecified) is not none
   if spare_count == 0 and not has_fallback { return Loss { reasons: uncoded, remedy: none } }
 
   kept_count = if has_fallback { spare_count } else { spare_count - 1 }
