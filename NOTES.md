@@ -1,14 +1,9 @@
 # Notes
 
 ## Open questions
-- **May a target's own code lie inside its valid range,** as 99 does among ages from 0 to 120? Real
-  codebooks do this, so it's accepted, and is written as declared. A real 99 is then refused. Only
-  the codes that the package chooses have to lie outside the range.
-- **What happens to a real value that the target can't hold,** such as an undeclared 999 among those
-  ages? The export is refused. The value is never dropped, cut short or made absent.
-- **Should a cell remember whether its source held numbers or text?** It doesn't, so the target
-  alone decides what's the same value. The categories 01 and 1 are both written as 1 in a field of
-  numbers of width 1. The alternative is to refuse that.
+- **May a field of text have two codes that spell the same number,** such as 9 for unknown and 09
+  for refused? They're accepted and written as declared, though a spreadsheet would make them one
+  code. The alternative is to report a loss.
 
 ## Rules that must always hold
 1. A real value is never written as a code for absence, and never comes out as a different value.
@@ -20,8 +15,17 @@
    already mean something else.
 5. Only the codes that I declared are read as absent. A suspected code is flagged, and stays a real
    value.
+6. A real value that the target can't hold refuses the export. It's never dropped, cut short or made
+   absent.
+7. Every code that's written fits the width, and reads back as its own reason, or as the one that I
+   merged it into.
 
 ## Other rules
+- A target's own code may lie inside its valid range, as 99 does among ages from 0 to 120. It's
+  written as declared, and a real value equal to it is refused.
+- A cell doesn't remember whether its source held numbers or text, so the target alone decides
+  what's the same value. To a field of numbers, 01 and 1 are one value, even if they were two
+  categories.
 - A chosen code has at most 15 digits, even in a wider field, because statistics programs hold
   numbers as floats and could merge longer ones. Single declared codes, a range's ends and real
   values have no such limit.

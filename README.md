@@ -65,6 +65,10 @@ an absence that doesn't say why. Spaces around a cell are ignored, and case matt
   with `:is_a_code`, since a spreadsheet would make it the code. It still reads them as real values.
   A listed category, such as `09` beside the code 9, is written.
 
+**A limit.** A cell doesn't remember whether its source held numbers or text. Writing to a field of
+numbers treats `01` and `1` as one value, even if they were two categories, and no loss is reported.
+Such a column needs a target of categories or free text.
+
 ## What's proved
 Planning and writing never panic. Everything else here is about calls that return.
 

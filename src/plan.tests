@@ -244,6 +244,22 @@ test "the target decides whether two spellings are one value, whatever the sourc
   expect text_plan.write(Convention.numbers().read("999.0")) fails :is_a_code("999.0")
 }
 
+test "a target of categories or free text keeps 01 and 1 apart, or else refuses" {
+  cells = Convention.categories(["01", "1"]).read_all(["01", "1"])
+  target = each(Convention.categories(["01", "1"]), Convention.free_text())
+  expect Plan.new(target, []).write_all(cells) == ["01", "1"]
+  expect Plan.new(Convention.free_text(width: 1), []).write_all(cells) fails BadCell {
+    index: 0,
+    problem: :too_wide("01"),
+  }
+}
+
+test "a target's own code is written even inside its valid range, where it displaces a value" {
+  plan = Plan.new(Convention.numbers("0", "120", codes: [("99", :unknown)]), [:unknown])
+  expect plan.write_all([:value("98"), :absent(:unknown)]) == ["98", "99"]
+  expect plan.write(:value("99")) fails :is_a_code("99")
+}
+
 test "no code is chosen where none is safe or allowed" {
   target = each(
     Convention.numbers(),
