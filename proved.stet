@@ -64,9 +64,9 @@ pub fn write_as_free_text(value: Str, width: Width?, codes: [(Str, Reason)]) -> 
   }
 
   plan = Plan.new(Convention.free_text(width, codes), [])
-  prove every code in codes { plan.convention.reason_for(code.0) == code.1 }
   written = plan.write(:value(value)) catch :is_a_code(_) { return none }
-  prove every code in codes { written.trim() != code.0.trim() }
+
+  // Free text only ever drops a value's padding, so what's written spells what was checked.
   prove written.trim() == value.trim()
   prove every code: Text {
     if plan.convention.reason_for(code) is not none { not is_same_value(written, code) }

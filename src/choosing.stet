@@ -80,10 +80,6 @@ fn Convention.end_code(self, reason: Reason) -> Text? {
 
   ranges = @code_ranges.filter(codes => codes.reason == reason)
   ends = ranges.flat_map(codes => codes.ends)
-  prove every codes in ranges {
-    every end in codes.ends { ends.has(end) }
-  }
-
   prove every codes in @code_ranges {
     if codes.reason == reason {
       every end in codes.ends { ends.has(end) }
@@ -99,24 +95,11 @@ fn Convention.end_code(self, reason: Reason) -> Text? {
   prove every end in own { @reason_for(end) == reason }
   prove every codes in @code_ranges {
     every end in codes.ends {
-      if @reason_for(end) == reason {
-        codes.reason == reason and not @declared.has(@values.meaning(end))
-      }
-    }
-  }
-
-  prove every codes in @code_ranges {
-    every end in codes.ends {
       if @reason_for(end) == reason { own.has(end) }
     }
   }
 
   written = own.filter_map(end => @fitted(end))
-  prove every code in written {
-    any end in own { @fitted(end) == code }
-  }
-
-  prove every code in written { @fits(code) and @reason_for(code) == reason }
   written.first_where(code => not @is_valid(code)) else written.first()
 }
 

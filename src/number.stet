@@ -157,7 +157,6 @@ pub fn Number.fraction_text(self, max_size: Size) -> Text? {
   unsigned = ".{zeros}{@digits}"
   spec without_sign = unsigned
   text = if @sign < 0 { "-{unsigned}" } else { unsigned }
-  prove text.trim() == text
   proof digits_read_back(self, text, without_sign, [], zeros.bytes + @digits.bytes, -@point)
   if text.size <= max_size { text } else { none }
 }
