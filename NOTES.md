@@ -1,16 +1,19 @@
 # Notes
 
 ## Open questions
-- **May a field of text have two codes that spell the same number,** such as 9 for unknown and 09
-  for refused? They're accepted and written as declared, though a spreadsheet would make them one
-  code. The alternative is to report a loss.
+- **Can a value that its target refuses also be in a group that would become one value?** For now it
+  can: the categories 012 and 12, with a target of 1 to 9, are three obstacles, so that widening the
+  target brings no surprise. The alternative is to group only the values that can be written.
+- **Which number is shared if several are already single codes for a reason?** For now it's the one
+  that a column would prefer alone, so 9 comes before 99, and 99 before -9. The alternative is the
+  leftmost column's.
 
 ## Rules that must always hold
 1. A real value is never written as a code for absence, and never comes out as a different value.
    In free text, it's never written as another spelling of a code's number either.
 2. An absence is never written as a real value.
-3. Two reasons are never written alike unless I asked for that. If the target can't keep them apart,
-   I'm told before anything is written.
+3. Two reasons are never written alike in a column unless I asked for that. If the target can't keep
+   them apart, I'm told before anything is written.
 4. A code that's chosen for me fits the target's width, lies outside its valid range, and doesn't
    already mean something else.
 5. Only the codes that I declared are read as absent. A suspected code is flagged, and stays a real
@@ -19,13 +22,18 @@
    absent.
 7. Every code that's written fits the width, and reads back as its own reason, or as the one that I
    merged it into.
+8. Each of those rules holds in each column of a table.
+9. A table's export succeeds exactly when its check finds no obstacle. Each cell then reads back, by
+   the codebook, as its own value or reason, or as the reason that I merged it into.
+10. Two real values that differ in a column's source never leave a table as one value.
+11. Sharing codes across a table never causes a loss.
 
 ## Other rules
 - A target's own code may lie inside its valid range, as 99 does among ages from 0 to 120. It's
   written as declared, and a real value equal to it is refused.
-- A cell doesn't remember whether its source held numbers or text, so the target alone decides
-  what's the same value. To a field of numbers, 01 and 1 are one value, even if they were two
-  categories.
+- A cell doesn't remember whether its source held numbers or text, so in a plan for a single column
+  the target alone decides what's the same value. To a field of numbers, 01 and 1 are one value,
+  even if they were two categories. A table knows the source, and reports that as an obstacle.
 - A chosen code has at most 15 digits, even in a wider field, because statistics programs hold
   numbers as floats and could merge longer ones. Single declared codes, a range's ends and real
   values have no such limit.
@@ -64,3 +72,27 @@
   range, or, where that end is open, beyond the column's ordinary numbers. Zero and other negative
   numbers are suspected where the field has no such values.
 - A word that differs from a declared code only in its case is suspected, in any alphabet.
+
+## Other rules for a table
+- Names are compared exactly, so q1 and Q1 are two columns.
+- A row with too few or too many cells adds no reason, value or suspect. Every index in a report,
+  including a suspect's, counts such rows.
+- A real value's problem is judged by the target as declared. So a 9 among ratings from 1 to 5 isn't
+  valid, whether or not 9 would have become a new code.
+- Refused spellings are told apart by their exact text, padding included. A group that would become
+  one value has the first spelling of each of its source's values.
+- In a column, the loss comes first. Refused values and groups follow in one list, by first row, and
+  a refusal comes before a group that starts in the same row.
+- Accepting a report's remedies replaces the merges of the columns that it names. A loss with no
+  remedy stays an obstacle.
+- A column reads a number as it would read that number's plain text in a cell, whether or not the
+  reason occurs there. So a range of codes makes its numbers unclear for other reasons, but the code
+  09 in a field of text says nothing about 9 in other columns.
+- A fresh number comes from a series that's long enough for all of the column's new codes, as it
+  does for a single column, with the numbers that aren't clear left out. Columns that get the same
+  number use a series that's long enough for the one that needs most.
+- A column with no clear number left still prefers one that's already a single code for the reason.
+- The codebook has one warning for each new code that columns read differently, which names every
+  column that reads it as a reason. Two targets' own codes may disagree without a warning.
+- In a printed report or codebook, a line break or another control character is written as an
+  escape, so that each item stays on one line.
