@@ -42,6 +42,9 @@ fn main() {
 A reason is `:unknown`, `:refused`, `:not_applicable`, `:other("your own")`, or `:unspecified` for
 an absence that doesn't say why. Spaces around a cell are ignored, and case matters.
 
+**A warning.** A field of text may have both `9` and `09` as codes, for two reasons, and they're
+written as declared. A spreadsheet would merge them into one code, and no loss is reported.
+
 ## Exporting
 `Plan.new(target, reasons)` settles every code before anything is written. Give it
 `missing.reasons_in(cells)`, or `source.reasons()` to get the same codes for every file.

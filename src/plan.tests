@@ -41,6 +41,14 @@ test "a listed category is written even if it's another spelling of a code" {
   expect plan.write(:value("9.0")) fails :not_valid("9.0")
 }
 
+test "a field of text writes the codes 9 and 09 as they were declared" {
+  codes: List<(Str, Reason)> = [("9", :unknown), ("09", :refused)]
+  target = each(Convention.free_text(codes: codes), Convention.categories(["M"], codes: codes))
+  plan = Plan.new(target, [:unknown, :refused])
+  expect plan.codes.values() == ["9", "09"]
+  expect plan.convention.read_all(["9", "09"]) == [:absent(:unknown), :absent(:refused)]
+}
+
 test "a real value that isn't valid in the target is refused" {
   value = each("999", "-1", "", "N/A")
   expect Plan.new(Convention.numbers("0", "120"), []).write(:value(value)) fails :not_valid(value)
