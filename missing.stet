@@ -3,10 +3,13 @@
 
 pub module
 
+import ./src/column
 import ./src/convention
 import ./src/plan
 import ./src/reason
+import ./src/report
 import ./src/shapes
+import ./src/tables
 
 // What a cell means.
 pub type Cell = reason.Cell
@@ -29,6 +32,14 @@ pub type Loss = plan.Loss
 pub type Merges = plan.Merges
 pub type Problem = plan.Problem
 pub type BadCell = plan.BadCell
+
+// Declaring a whole table, and checking it.
+pub type Table = tables.Table
+pub type Column = column.Column
+pub type RepeatedName = tables.RepeatedName
+pub type Report = report.Report
+pub type BadRow = report.BadRow
+pub type ColumnReport = report.ColumnReport
 
 // Lists the reasons that occur in some cells, for a plan that needs no more codes than they do.
 pub fn reasons_in(cells: [Cell]) -> List<Reason> {

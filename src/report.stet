@@ -1,0 +1,19 @@
+// What a table's check finds.
+import ./convention { Suspect }
+
+pub data Report {
+  bad_rows: List<BadRow>,
+  // There's one for each of the table's columns, in order.
+  columns: List<ColumnReport>,
+}
+
+// A row with too few or too many cells.
+pub data BadRow { index: Size, cell_count: Size, column_count: Size }
+
+pub data ColumnReport {
+  name: Text,
+  // These are only flagged, and are no obstacle.
+  suspects: List<Suspect>,
+}
+
+pub fn Report.obstacle_count(self) -> Int { @bad_rows.size }
