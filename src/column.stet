@@ -1,6 +1,7 @@
 // One column of a table, and the checks that don't depend on the other columns.
 import ./convention { Convention, Suspect }
-import ./plan { Merges }
+import ./plan { Loss, Merges, Plan }
+import ./reason { Reason }
 import ./report { ColumnReport }
 
 pub data Column { name: Text, source: Convention, target: Convention, merges: Merges = Map() }
@@ -11,5 +12,10 @@ internal fn Column.check(self, texts: [Text], row_indexes: [Size]) -> ColumnRepo
 
   suspects = @source.suspects(texts)
     .map(suspect => Suspect { ..suspect, first_index: row_indexes[suspect.first_index] })
-  ColumnReport { name: @name, suspects }
+  ColumnReport { name: @name, loss: @loss(reason.reasons_in(@source.read_all(texts))), suspects }
+}
+
+fn Column.loss(self, reasons: [Reason]) -> Loss? {
+  _ = Plan.new(@target, reasons, @merges) catch loss { return loss }
+  none
 }

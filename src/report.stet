@@ -1,5 +1,6 @@
 // What a table's check finds.
 import ./convention { Suspect }
+import ./plan { Loss }
 
 pub data Report {
   bad_rows: List<BadRow>,
@@ -12,8 +13,14 @@ pub data BadRow { index: Size, cell_count: Size, column_count: Size }
 
 pub data ColumnReport {
   name: Text,
+  // It's what a plan for this column alone fails with, given the reasons that occur in it.
+  loss: Loss?,
   // These are only flagged, and are no obstacle.
   suspects: List<Suspect>,
 }
 
-pub fn Report.obstacle_count(self) -> Int { @bad_rows.size }
+pub fn Report.obstacle_count(self) -> Int {
+  @bad_rows.size + @columns.sum(column => column.obstacle_count())
+}
+
+pub fn ColumnReport.obstacle_count(self) -> Int { Int(@loss is not none) }

@@ -37,3 +37,11 @@ pub fn Table.check(self, rows: [List<Text>]) -> Report {
 
   Report { bad_rows, columns }
 }
+
+// Gives each column the merges that a report offers for its loss. A loss that has no remedy stays.
+pub fn Table.accept_remedies(edit self, report: Report) {
+  remedies = Map.of(report.columns, found => (found.name, found.loss?.remedy))
+  for edit column in @columns {
+    if remedies.get(column.name) is some(some(remedy)) { column.merges = remedy }
+  }
+}
