@@ -2,7 +2,7 @@
 import ./convention { Convention, Suspect }
 import ./plan { Loss, Merges, Plan }
 import ./reason { Reason }
-import ./report { ColumnReport }
+import ./report { BadValue, ColumnReport, Refusal }
 
 pub data Column { name: Text, source: Convention, target: Convention, merges: Merges = Map() }
 
@@ -10,12 +10,52 @@ pub data Column { name: Text, source: Convention, target: Convention, merges: Me
 internal fn Column.check(self, texts: [Text], row_indexes: [Size]) -> ColumnReport {
   require row_indexes.size == texts.size
 
+  spellings = spellings_in(texts, row_indexes)
+  reasons = reason.reasons_in(spellings.map(spelling => @source.read(spelling.text)))
+  values = spellings.filter(spelling => @source.reason_for(spelling.text) is none)
+  bad_values = @refusals(values).map(refusal => BadValue.refusal(refusal))
   suspects = @source.suspects(texts)
     .map(suspect => Suspect { ..suspect, first_index: row_indexes[suspect.first_index] })
-  ColumnReport { name: @name, loss: @loss(reason.reasons_in(@source.read_all(texts))), suspects }
+  ColumnReport { name: @name, loss: @loss(reasons), bad_values, suspects }
+}
+
+// All the cells of a column that have exactly this text.
+data Spelling { text: Str, first_index: Size, count: Size }
+
+fn spellings_in(texts: [Text], row_indexes: [Size]) -> List<Spelling> {
+  require row_indexes.size == texts.size
+
+  var found = Map<Str, Spelling>()
+  for position, text in texts {
+    found.get_or_insert(text, Spelling {
+      text,
+      first_index: row_indexes[position],
+      count: 0,
+    }).count += 1
+  }
+
+  found.values()
 }
 
 fn Column.loss(self, reasons: [Reason]) -> Loss? {
   _ = Plan.new(@target, reasons, @merges) catch loss { return loss }
   none
+}
+
+// A new code is never a valid value, so the target refuses the same values whichever codes it gets.
+// A plan for no reasons can therefore judge them, even in a column with a loss.
+fn Column.refusals(self, values: [Spelling]) -> List<Refusal> {
+  plan = Plan.new(@target, []) catch _ { panic("a plan for no reasons loses none") }
+  values.filter_map(value => {
+    _ = plan.write(:value(value.text)) catch problem {
+      return Refusal {
+        value: value.text,
+        problem,
+        first_index: value.first_index,
+        count: value.count,
+      }
+    }
+
+    none
+  })
 }

@@ -1,6 +1,6 @@
 // What a table's check finds.
 import ./convention { Suspect }
-import ./plan { Loss }
+import ./plan { Loss, Problem }
 
 pub data Report {
   bad_rows: List<BadRow>,
@@ -15,12 +15,19 @@ pub data ColumnReport {
   name: Text,
   // It's what a plan for this column alone fails with, given the reasons that occur in it.
   loss: Loss?,
+  // These are in the order of their first rows.
+  bad_values: List<BadValue>,
   // These are only flagged, and are no obstacle.
   suspects: List<Suspect>,
 }
+
+pub type BadValue = refusal(Refusal)
+
+// One spelling of a real value that the target refuses.
+pub data Refusal { value: Text, problem: Problem, first_index: Size, count: Size }
 
 pub fn Report.obstacle_count(self) -> Int {
   @bad_rows.size + @columns.sum(column => column.obstacle_count())
 }
 
-pub fn ColumnReport.obstacle_count(self) -> Int { Int(@loss is not none) }
+pub fn ColumnReport.obstacle_count(self) -> Int { Int(@loss is not none) + @bad_values.size }

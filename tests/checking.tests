@@ -1,4 +1,7 @@
-import missing { BadRow, Column, Convention, Loss, Merges, RepeatedName, Suspect, Table }
+import missing {
+  BadRow, BadValue, Column, Convention, Loss, Merges, Problem, Refusal, RepeatedName, Suspect,
+  Table,
+}
 import ./survey { column, column_to }
 
 fn age_and_rating() -> Table {
@@ -73,4 +76,47 @@ test "all remedies are accepted at once, with the merges that were declared" {
   expect survey.columns[2].merges == merges and survey.columns[3].merges == merges
   expect survey.check(rows).columns.map(found => found.loss)
     == [none, none, none, Loss { reasons: [:unknown, :not_applicable], remedy: none }]
+}
+
+fn refusal(value: Str, problem: Problem, first_index: Size, count: Size = 1) -> BadValue {
+  :refusal(Refusal { value, problem, first_index, count })
+}
+
+const messy_rows: List<List<Text>> = [
+  ["104", "DK"],
+  ["50", "REF"],
+  ["61"],
+  ["104", "NA"],
+  ["7.25", "12"],
+]
+
+test "one report has every obstacle, even the values in a column with a loss" {
+  report = age_and_rating().check(messy_rows)
+  expect report.obstacle_count() == 5
+  expect report.bad_rows == [BadRow { index: 2, cell_count: 1, column_count: 2 }]
+  expect report.columns.map(found => found.loss)
+    == [none, Loss { reasons: [:refused, :not_applicable], remedy: rating_remedy }]
+  expect report.columns[0].bad_values
+    == [refusal("104", :not_valid("104"), 0, count: 2), refusal("7.25", :too_wide("7.25"), 4)]
+  expect report.columns[1].bad_values == [refusal("12", :not_valid("12"), 4)]
+}
+
+test "each spelling of a refused value is listed by itself" {
+  survey = Table.new([column("age", 0, 120, 3, codes: [("99", :unknown)])])
+  expect survey.check([["99.0"], ["99"], ["98"], [" 99"], ["99"]]).columns[0].bad_values == [
+    refusal("99.0", :is_a_code("99.0"), 0),
+    refusal("99", :is_a_code("99"), 1, count: 2),
+    refusal(" 99", :is_a_code(" 99"), 3),
+  ]
+}
+
+test "free text in a table refuses another spelling of a code" {
+  survey = Table.new([column_to("note", Convention.free_text(codes: [("999", :unknown)]))])
+  expect survey.check([["DK"], ["999.0"]]).columns[0].bad_values
+    == [refusal("999.0", :is_a_code("999.0"), 1)]
+}
+
+test "a value that would have become a new code is refused as not valid" {
+  expect Table.new([column("q1", 1, 5, 1)]).check([["DK"], ["9"]]).columns[0].bad_values
+    == [refusal("9", :not_valid("9"), 1)]
 }
