@@ -42,6 +42,7 @@ pub type BadRow = report.BadRow
 pub type ColumnReport = report.ColumnReport
 pub type BadValue = report.BadValue
 pub type Refusal = report.Refusal
+pub type Collision = report.Collision
 
 // Lists the reasons that occur in some cells, for a plan that needs no more codes than they do.
 pub fn reasons_in(cells: [Cell]) -> List<Reason> {

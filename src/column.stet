@@ -2,7 +2,7 @@
 import ./convention { Convention, Suspect }
 import ./plan { Loss, Merges, Plan }
 import ./reason { Reason }
-import ./report { BadValue, ColumnReport, Refusal }
+import ./report { BadValue, Collision, ColumnReport, Refusal }
 
 pub data Column { name: Text, source: Convention, target: Convention, merges: Merges = Map() }
 
@@ -13,7 +13,10 @@ internal fn Column.check(self, texts: [Text], row_indexes: [Size]) -> ColumnRepo
   spellings = spellings_in(texts, row_indexes)
   reasons = reason.reasons_in(spellings.map(spelling => @source.read(spelling.text)))
   values = spellings.filter(spelling => @source.reason_for(spelling.text) is none)
-  bad_values = @refusals(values).map(refusal => BadValue.refusal(refusal))
+  var bad_values = @refusals(values).map(refusal => BadValue.refusal(refusal))
+    + @collisions(values).map(collision => BadValue.collision(collision))
+  bad_values.sort_by(bad => bad.first_index())
+
   suspects = @source.suspects(texts)
     .map(suspect => Suspect { ..suspect, first_index: row_indexes[suspect.first_index] })
   ColumnReport { name: @name, loss: @loss(reasons), bad_values, suspects }
@@ -57,5 +60,22 @@ fn Column.refusals(self, values: [Spelling]) -> List<Refusal> {
     }
 
     none
+  })
+}
+
+fn Column.collisions(self, values: [Spelling]) -> List<Collision> {
+  // Only a field of numbers takes two texts for one value, and only a field of text tells them
+  // apart.
+  if @source.holds_numbers() or not @target.holds_numbers() { return [] }
+
+  values.group_by(value => @target.meaning(value.text)).filter_map((_, group) => {
+    if group.size == 1 { return none }
+
+    different = group.group_by(value => @source.meaning(value.text))
+    if different.size == 1 { return none }
+    Collision {
+      values: different.map((_, same) => Text(same[0].text)),
+      first_index: group[0].first_index,
+    }
   })
 }

@@ -45,7 +45,7 @@ type Values = numbers(Range) | categories(Set<Text>) | any_text
 
 // A cell without the details of its spelling. Two cells of a field are the same value, or the same
 // code, exactly when their Meanings are equal.
-type Meaning = number(Number) | word(Text)
+internal type Meaning = number(Number) | word(Text)
 
 pub type DeclarationError =
   | not_a_number(Text)
@@ -375,6 +375,10 @@ fn Values.meaning(self, text: Str) -> Meaning {
   if self is :numbers(_) and Number.parse(trimmed) is some(number) { return :number(number) }
   :word(trimmed)
 }
+
+internal fn Convention.meaning(self, text: Str) -> Meaning { @values.meaning(text) }
+
+internal fn Convention.holds_numbers(self) -> Bool { @values is :numbers(_) }
 
 // Whether two texts differ only in their padding, or in how they spell a number.
 internal fn Convention.is_same(self, a: Str, b: Str) -> Bool {

@@ -21,10 +21,21 @@ pub data ColumnReport {
   suspects: List<Suspect>,
 }
 
-pub type BadValue = refusal(Refusal)
+pub type BadValue = refusal(Refusal) | collision(Collision)
 
 // One spelling of a real value that the target refuses.
 pub data Refusal { value: Text, problem: Problem, first_index: Size, count: Size }
+
+// Real values that differ in the source, but are one value in the target. It has the first spelling
+// of each.
+pub data Collision { values: List<Text>, first_index: Size }
+
+pub fn BadValue.first_index(self) -> Size {
+  match self {
+    :refusal(refusal) => refusal.first_index
+    :collision(collision) => collision.first_index
+  }
+}
 
 pub fn Report.obstacle_count(self) -> Int {
   @bad_rows.size + @columns.sum(column => column.obstacle_count())

@@ -1,6 +1,6 @@
 import missing {
-  BadRow, BadValue, Column, Convention, Loss, Merges, Problem, Refusal, RepeatedName, Suspect,
-  Table,
+  BadRow, BadValue, Collision, Column, Convention, Loss, Merges, Problem, Refusal, RepeatedName,
+  Suspect, Table,
 }
 import ./survey { column, column_to }
 
@@ -119,4 +119,47 @@ test "free text in a table refuses another spelling of a code" {
 test "a value that would have become a new code is refused as not valid" {
   expect Table.new([column("q1", 1, 5, 1)]).check([["DK"], ["9"]]).columns[0].bad_values
     == [refusal("9", :not_valid("9"), 1)]
+}
+
+fn region(source: Convention, target: Convention) -> Table {
+  Table.new([Column { name: "region", source, target }])
+}
+
+fn collision(values: [Text], first_index: Size) -> BadValue {
+  :collision(Collision { values, first_index })
+}
+
+test "categories that would become one number are an obstacle, if both occur" {
+  survey = region(Convention.categories(["01", "1", "2"]), Convention.numbers("1", "9"))
+  report = survey.check([["01"], ["2"], ["1"]])
+  expect report.obstacle_count() == 1
+  expect report.columns[0].bad_values == [collision(["01", "1"], 0)]
+  expect survey.check([["01"], ["2"]]).obstacle_count() == 0
+}
+
+test "01 and 1 are no obstacle if the target keeps them apart, or the source doesn't" {
+  survey = each(
+    region(Convention.categories(["01", "1", "2"]), Convention.free_text()),
+    region(Convention.numbers(), Convention.numbers("1", "9")),
+  )
+
+  expect survey.check([["01"], ["2"], ["1"]]).obstacle_count() == 0
+}
+
+test "padding doesn't make a second value, and a source's code isn't a value" {
+  survey = region(Convention.free_text(codes: [("02", :unknown)]), Convention.numbers("1", "5"))
+  report = survey.check([["3"], [" 3"], ["02"], ["2"], ["1 "], ["1"], ["1.0"], ["+1"]])
+  expect report.columns[0].bad_values == [collision(["1 ", "1.0", "+1"], 4)]
+}
+
+test "refusals and groups are listed by first row, and a refused value can be in a group" {
+  survey = region(Convention.free_text(), Convention.numbers("1", "9"))
+  report = survey.check([[], ["2"], ["012"], ["1"], ["01"], ["12"], ["02"]])
+  expect report.columns[0].bad_values == [
+    collision(["2", "02"], 1),
+    refusal("012", :not_valid("012"), 2),
+    collision(["012", "12"], 2),
+    collision(["1", "01"], 3),
+    refusal("12", :not_valid("12"), 5),
+  ]
 }
