@@ -1,5 +1,6 @@
 // What a table's check finds.
 import ./convention { Suspect }
+import ./lines
 import ./plan { Loss, Problem }
 
 pub data Report {
@@ -42,3 +43,41 @@ pub fn Report.obstacle_count(self) -> Int {
 }
 
 pub fn ColumnReport.obstacle_count(self) -> Int { Int(@loss is not none) + @bad_values.size }
+
+// It has a line for each obstacle and each suspect.
+Report is Shown {
+  fn text(self) -> Text {
+    lines.join(@bad_rows.map(row => "{row}") + @columns.flat_map(column => column.lines()))
+  }
+}
+
+fn ColumnReport.lines(self) -> List<Text> {
+  var found = List<Text>()
+  if @loss is some(loss) { found.push("{@name}: {loss}") }
+  for bad in @bad_values { found.push("{@name}: {bad}") }
+  for suspect in @suspects { found.push("{@name}: suspected, but no obstacle: {suspect}") }
+  found
+}
+
+BadRow is Shown {
+  fn text(self) -> Text {
+    amount = if @cell_count < @column_count { "few" } else { "many" }
+    "the row at index {@index} has too {amount} cells ({@cell_count}, not {@column_count})"
+  }
+}
+
+BadValue is Shown {
+  fn text(self) -> Text {
+    match self {
+      :refusal(refusal) => if refusal.count == 1 {
+        "{refusal.problem} (1 cell, at index {refusal.first_index})"
+      } else {
+        "{refusal.problem} ({refusal.count} cells, first at index {refusal.first_index})"
+      }
+      :collision(collision) => {
+        values = collision.values.map(value => "\"{value}\"").join(" and ")
+        "the real values {values} would become one value (first at index {collision.first_index})"
+      }
+    }
+  }
+}

@@ -163,3 +163,23 @@ test "refusals and groups are listed by first row, and a refused value can be in
     refusal("12", :not_valid("12"), 5),
   ]
 }
+
+test "a report prints its bad rows, and then each column by name" {
+  expect "{age_and_rating().check(messy_rows + [["99", "1"], ["1", "2", "3"]])}" == """
+    the row at index 2 has too few cells (1, not 2)
+    the row at index 6 has too many cells (3, not 2)
+    age: the real value "104" isn't valid in the target (2 cells, first at index 0)
+    age: the real value "7.25" is too wide for the target (1 cell, at index 4)
+    age: suspected, but no obstacle: "99" is a string of nines (1 cell)
+    rating: the target can only write these reasons as unspecified: refused, not applicable
+    rating: the real value "12" isn't valid in the target (1 cell, at index 4)
+    """
+
+  expect "{age_and_rating().check([])}" == ""
+}
+
+test "a cell with a line break stays on its line of a report" {
+  survey = region(Convention.free_text(), Convention.numbers("1", "9"))
+  expect "{survey.check([["01\n"], ["1"]])}".lines()
+    == [`region: the real values "01\u{a}" and "1" would become one value (first at index 0)`]
+}
