@@ -3,6 +3,7 @@
 
 pub module
 
+import ./src/codebook
 import ./src/column
 import ./src/convention
 import ./src/plan
@@ -43,6 +44,12 @@ pub type ColumnReport = report.ColumnReport
 pub type BadValue = report.BadValue
 pub type Refusal = report.Refusal
 pub type Collision = report.Collision
+
+// Exporting a whole table.
+pub type Export = tables.Export
+pub type Codebook = codebook.Codebook
+pub type ColumnCodes = codebook.ColumnCodes
+pub type CodeEntry = codebook.CodeEntry
 
 // Lists the reasons that occur in some cells, for a plan that needs no more codes than they do.
 pub fn reasons_in(cells: [Cell]) -> List<Reason> {

@@ -11,7 +11,7 @@ internal fn Column.check(self, texts: [Text], row_indexes: [Size]) -> ColumnRepo
   require row_indexes.size == texts.size
 
   spellings = spellings_in(texts, row_indexes)
-  reasons = reason.reasons_in(spellings.map(spelling => @source.read(spelling.text)))
+  reason_counts = @count_reasons(spellings)
   values = spellings.filter(spelling => @source.reason_for(spelling.text) is none)
   var bad_values = @refusals(values).map(refusal => BadValue.refusal(refusal))
     + @collisions(values).map(collision => BadValue.collision(collision))
@@ -19,7 +19,13 @@ internal fn Column.check(self, texts: [Text], row_indexes: [Size]) -> ColumnRepo
 
   suspects = @source.suspects(texts)
     .map(suspect => Suspect { ..suspect, first_index: row_indexes[suspect.first_index] })
-  ColumnReport { name: @name, loss: @loss(reasons), bad_values, suspects }
+  ColumnReport {
+    name: @name,
+    reason_counts,
+    loss: @loss(reason_counts.keys()),
+    bad_values,
+    suspects,
+  }
 }
 
 // All the cells of a column that have exactly this text.
@@ -38,6 +44,17 @@ fn spellings_in(texts: [Text], row_indexes: [Size]) -> List<Spelling> {
   }
 
   found.values()
+}
+
+fn Column.count_reasons(self, spellings: [Spelling]) -> Map<Reason, Int> {
+  var counts = Map<Reason, Int>()
+  for spelling in spellings {
+    if @source.reason_for(spelling.text) is some(reason) {
+      counts.get_or_insert(reason, 0) += spelling.count
+    }
+  }
+
+  Map.of(reason.in_order(counts.keys()), reason => (reason, counts[reason]))
 }
 
 fn Column.loss(self, reasons: [Reason]) -> Loss? {

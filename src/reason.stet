@@ -46,6 +46,11 @@ pub fn reasons_in(cells: [Cell]) -> List<Reason> {
   found.keys().sorted_by(reason => (reason.rank(), "{reason}"))
 }
 
+// Puts reasons in that same order, without repeats.
+internal fn in_order(reasons: [Reason]) -> List<Reason> {
+  reasons_in(reasons.map(reason => Cell.absent(reason)))
+}
+
 // When codes are short, the earlier of two reasons gets one first.
 spec fn comes_before(first: Reason, second: Reason) -> Bool {
   match first {

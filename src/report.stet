@@ -2,6 +2,7 @@
 import ./convention { Suspect }
 import ./lines
 import ./plan { Loss, Problem }
+import ./reason { Reason }
 
 pub data Report {
   bad_rows: List<BadRow>,
@@ -14,7 +15,9 @@ pub data BadRow { index: Size, cell_count: Size, column_count: Size }
 
 pub data ColumnReport {
   name: Text,
-  // It's what a plan for this column alone fails with, given the reasons that occur in it.
+  // How many cells have each reason that occurs, in the order that `reasons_in` gives.
+  reason_counts: Map<Reason, Int>,
+  // It's what a plan for those reasons fails with, in this column alone.
   loss: Loss?,
   // These are in the order of their first rows.
   bad_values: List<BadValue>,

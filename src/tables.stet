@@ -1,5 +1,7 @@
 // Checking and exporting all of a table's columns together.
+import ./codebook { Codebook, ColumnCodes }
 import ./column { Column }
+import ./plan { Plan }
 import ./report { BadRow, Report }
 
 pub type Table { pub readonly columns: List<Column> }
@@ -44,4 +46,34 @@ pub fn Table.accept_remedies(edit self, report: Report) {
   for edit column in @columns {
     if remedies.get(column.name) is some(some(remedy)) { column.merges = remedy }
   }
+}
+
+pub data Export { rows: List<List<Text>>, codebook: Codebook }
+
+// Writes some rows to the columns' targets, or else fails with the report that `check` gives.
+pub fn Table.export(self, rows: [List<Text>]) -> Export fails Report {
+  report = @check(rows)
+  if report.obstacle_count() > 0 { fail report }
+
+  plans = List.filled_by(@columns.size, position => {
+    column = @columns[position]
+    Plan.new(column.target, report.columns[position].reason_counts.keys(), column.merges) catch _ {
+      panic("the check found no loss")
+    }
+  })
+
+  columns = List.filled_by(@columns.size, position => {
+    found = report.columns[position]
+    ColumnCodes.of(found.name, plans[position], found.reason_counts)
+  })
+
+  Export { rows: rows.map(row => @write_row(row, plans)), codebook: Codebook { columns } }
+}
+
+fn Table.write_row(self, row: [Text], plans: [Plan]) -> List<Text> {
+  List.filled_by(@columns.size, position => {
+    plans[position].write(@columns[position].source.read(row[position])) catch _ {
+      panic("the check found no cell that's refused")
+    }
+  })
 }

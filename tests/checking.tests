@@ -2,11 +2,7 @@ import missing {
   BadRow, BadValue, Collision, Column, Convention, Loss, Merges, Problem, Refusal, RepeatedName,
   Suspect, Table,
 }
-import ./survey { column, column_to }
-
-fn age_and_rating() -> Table {
-  Table.new([column("age", 0, 99, 2), column("rating", 0, 7, 1)])
-}
+import ./survey { age_and_rating, column, column_to, messy_rows, region }
 
 test "a repeated name is refused" {
   (q1, q2) = (column("q1", 1, 5, 1), column("q2", 1, 5, 1))
@@ -82,14 +78,6 @@ fn refusal(value: Str, problem: Problem, first_index: Size, count: Size = 1) -> 
   :refusal(Refusal { value, problem, first_index, count })
 }
 
-const messy_rows: List<List<Text>> = [
-  ["104", "DK"],
-  ["50", "REF"],
-  ["61"],
-  ["104", "NA"],
-  ["7.25", "12"],
-]
-
 test "one report has every obstacle, even the values in a column with a loss" {
   report = age_and_rating().check(messy_rows)
   expect report.obstacle_count() == 5
@@ -119,10 +107,6 @@ test "free text in a table refuses another spelling of a code" {
 test "a value that would have become a new code is refused as not valid" {
   expect Table.new([column("q1", 1, 5, 1)]).check([["DK"], ["9"]]).columns[0].bad_values
     == [refusal("9", :not_valid("9"), 1)]
-}
-
-fn region(source: Convention, target: Convention) -> Table {
-  Table.new([Column { name: "region", source, target }])
 }
 
 fn collision(values: [Text], first_index: Size) -> BadValue {

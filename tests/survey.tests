@@ -1,5 +1,5 @@
 // The columns that the tests of tables are made from.
-import missing { Column, Convention, Reason, Width }
+import missing { Column, Convention, Reason, Table, Width }
 
 pub const survey_codes: List<(Str, Reason)> = [
   ("DK", :unknown),
@@ -21,4 +21,21 @@ pub fn column(
   codes: [(Str, Reason)] = [],
 ) -> Column {
   column_to(name, Convention.numbers("{low}", "{high}", width, codes))
+}
+
+pub fn age_and_rating() -> Table {
+  Table.new([column("age", 0, 99, 2), column("rating", 0, 7, 1)])
+}
+
+// These have five obstacles in that table.
+pub const messy_rows: List<List<Text>> = [
+  ["104", "DK"],
+  ["50", "REF"],
+  ["61"],
+  ["104", "NA"],
+  ["7.25", "12"],
+]
+
+pub fn region(source: Convention, target: Convention) -> Table {
+  Table.new([Column { name: "region", source, target }])
 }
