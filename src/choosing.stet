@@ -168,10 +168,17 @@ internal fn Convention.spare_numbers(self, count: Size) -> List<Int> {
     }
   }
 
+  @code_space().choose(count)
+}
+
+// The numbers that new codes can be chosen from.
+internal fn Convention.code_space(self) -> Space {
+  claim every number: Int { result.has(number) == @may_choose(number) }
+
   room = match @new_codes {
     :allowed => @room()
     :unsigned => Span { ..@room(), low: 0 }
-    :forbidden => return []
+    :forbidden => return Space { room: Span { low: 1, high: 0 }, valid: [], reserved: [] }
   }
 
   valid = @valid_spans()
@@ -189,7 +196,7 @@ internal fn Convention.spare_numbers(self, count: Size) -> List<Int> {
       == (covers(valid, number) or covers(singles, number) or covers(ranges, number))
   }
 
-  spare.choose(room, valid, singles + ranges, count)
+  Space { room, valid, reserved: singles + ranges }
 }
 
 // Whether a number is safe as a new code, and the field allows it.

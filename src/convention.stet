@@ -5,7 +5,7 @@ import unicode
 import ./number { Number, Range, ascii_takes_one_byte }
 import ./reason { Cell, Reason }
 import ./shapes { Clue }
-import ./spare { CodeNumber, Span }
+import ./spare { CodeNumber, Space, Span }
 
 // A number of characters.
 pub type Width = Int where it >= 1

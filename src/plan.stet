@@ -117,8 +117,7 @@ pub fn Plan.new(target: Convention, reasons: [Reason], merges: Merges = Map()) -
       == (target.has_code_for(:unspecified) or any number: Int { target.may_choose(number) })
   }
 
-  wanted = Set.of(reasons.map(reason => merged(reason, merges))).keys()
-  uncoded = wanted.filter(reason => target.code_for(reason) is none)
+  uncoded = uncoded_reasons(target, reasons, merges)
   spare = target.spare_numbers(uncoded.size)
   if spare.size < uncoded.size {
     // Any choice would need more different numbers than there are spare ones.
@@ -141,7 +140,30 @@ pub fn Plan.new(target: Convention, reasons: [Reason], merges: Merges = Map()) -
     fail shortage(uncoded, spare.size, has_fallback, merges)
   }
 
-  convention = with_new_codes(target, uncoded, spare)
+  Plan.with_numbers(target, reasons, merges, uncoded, spare)
+}
+
+// Lists the reasons, after merges, that need a new code.
+internal fn uncoded_reasons(target: Convention, reasons: [Reason], merges: Merges) -> List<Reason> {
+  wanted = Set.of(reasons.map(reason => merged(reason, merges))).keys()
+  wanted.filter(reason => target.code_for(reason) is none)
+}
+
+// Makes the plan in which each uncoded reason has the number at the same position.
+internal fn Plan.with_numbers(
+  target: Convention,
+  reasons: [Reason],
+  merges: Merges,
+  uncoded: [Reason],
+  numbers: [Int],
+) -> Plan {
+  proved require numbers.size == uncoded.size and numbers.all_distinct(number => number)
+  proved require every number in numbers { target.may_choose(number) }
+  proved require every reason in reasons {
+    target.has_code_for(merged(reason, merges)) or uncoded.has(merged(reason, merges))
+  }
+
+  convention = with_new_codes(target, uncoded, numbers)
   var codes = Map<Reason, Text>()
   for index, reason in reasons {
     invariant every done in reasons[..index] { codes.has(done) }
@@ -154,7 +176,7 @@ pub fn Plan.new(target: Convention, reasons: [Reason], merges: Merges = Map()) -
     meant = merged(reason, merges)
     codes[reason] = target.code_for(meant) else {
       position = uncoded.find(meant) else panic("a reason has a code or was given one")
-      "{spare[position]}"
+      "{numbers[position]}"
     }
   }
 

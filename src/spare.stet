@@ -144,3 +144,43 @@ pub fn choose(room: Span, valid: [Span], reserved: [Span], count: Size) -> List<
 
 // The positive numbers that have exactly this many digits.
 fn with_digits(digits: Int) -> Span { Span { low: nines(digits - 1) + 1, high: nines(digits) } }
+
+// The numbers in a room that are neither valid nor reserved.
+pub data Space { room: Span, valid: List<Span>, reserved: List<Span> }
+
+pub fn Space.has(self, number: Int) -> Bool {
+  @room.has(number)
+    and not @valid.any(span => span.has(number))
+    and not @reserved.any(span => span.has(number))
+}
+
+pub fn Space.choose(self, count: Size) -> List<Int> { choose(@room, @valid, @reserved, count) }
+
+pub fn Space.without(self, spans: [Span]) -> Space { Space { ..self, reserved: @reserved + spans } }
+
+// The numbers that are in all of these spaces.
+pub fn Space.common(spaces: [Space]) -> Space {
+  var room = Span { low: -beyond_codes, high: beyond_codes }
+  for space in spaces { room = room.within(space.room) }
+
+  Space {
+    room,
+    valid: spaces.flat_map(space => space.valid),
+    reserved: spaces.flat_map(space => space.reserved),
+  }
+}
+
+// Returns the number that `choose` would take first, if these were the only free ones.
+pub fn Space.best_of(self, numbers: [CodeNumber]) -> CodeNumber? {
+  highest_valid = @valid.map(span => span.high).max() else 0
+  lowest_valid = @valid.map(span => span.low).min() else 0
+  numbers.filter(number => @has(number)).min_by(number => {
+    if number > max(highest_valid, 0) {
+      (0, "{number}".size, -number)
+    } else if number < min(lowest_valid, 0) {
+      (1, "{number}".size, number)
+    } else {
+      (2, 0, number)
+    }
+  })
+}

@@ -40,3 +40,33 @@ test "codes run out only when every number is taken" (
   expect Set.of(chosen).size == chosen.size == min(count, free.size)
   expect chosen.all(number => free.has(number))
 }
+
+type Wide = Int where -120 <= it <= 120
+
+data DrawnSpace { room: (Wide, Wide), valid: List<(Small, Small)>, reserved: List<Wide> }
+
+fn DrawnSpace.space(self) -> Space {
+  Space {
+    room: span(-@room.0.abs(), @room.1.abs()),
+    valid: @valid.map(((a, b)) => span(a, b)),
+    reserved: @reserved.map(n => span(n, n)),
+  }
+}
+
+test "a common space has just the numbers that every space has" (drawn: List<DrawnSpace>) {
+  spaces = drawn.map(one => one.space())
+  common = Space.common(spaces)
+  for number in -121..=121 {
+    expect common.has(number) == spaces.all(space => space.has(number))
+  }
+}
+
+test "the best of some numbers is the one that would be chosen if no others were free" (
+  drawn: DrawnSpace,
+  numbers: List<Wide>,
+) {
+  others = List.filled_by(241, index => index - 120).filter(n => not numbers.any(mine => mine == n))
+  space = drawn.space()
+  expect space.best_of(numbers.map(n => CodeNumber(n))).map(n => Int(n))
+    == space.without(others.map(n => span(n, n))).choose(1).first()
+}
