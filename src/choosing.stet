@@ -199,6 +199,20 @@ internal fn Convention.code_space(self) -> Space {
   Space { room, valid, reserved: singles + ranges }
 }
 
+// The whole numbers that are read as single codes. In a field of text, the code 09 isn't one.
+internal fn Convention.single_numbers(self) -> List<(CodeNumber, Reason)> {
+  @declared.filter_map((_, code) => {
+    number =
+      try CodeNumber.of((try Number.parse(code.text.trim())).floor_within(spare.beyond_codes))
+    if @is_same(code.text, "{number}") { (number, code.reason) } else { none }
+  })
+}
+
+// The whole numbers in each range of codes.
+internal fn Convention.range_spans(self) -> List<(Span, Reason)> {
+  @code_ranges.map(codes => (span_of(codes.range), codes.reason))
+}
+
 // Whether a number is safe as a new code, and the field allows it.
 internal spec fn Convention.may_choose(self, number: Int) -> Bool {
   -spare.beyond_codes < number < spare.beyond_codes

@@ -14,6 +14,8 @@ pub type Whole = Int where -beyond_codes <= it <= beyond_codes
 // The whole numbers from low to high. It's empty if high is below low.
 pub data Span { low: Whole, high: Whole }
 
+pub fn Span.only(number: Whole) -> Span { Span { low: number, high: number } }
+
 pub fn Span.has(self, number: Int) -> Bool { @low <= number <= @high }
 
 pub fn Span.within(self, other: Span) -> Span {

@@ -3,6 +3,8 @@ import ./codebook { Codebook, ColumnCodes }
 import ./column { Column }
 import ./plan { Plan }
 import ./report { BadRow, Report }
+import ./reason { Reason }
+import ./sharing
 
 pub type Table { pub readonly columns: List<Column> }
 
@@ -55,19 +57,27 @@ pub fn Table.export(self, rows: [List<Text>]) -> Export fails Report {
   report = @check(rows)
   if report.obstacle_count() > 0 { fail report }
 
-  plans = List.filled_by(@columns.size, position => {
-    column = @columns[position]
-    Plan.new(column.target, report.columns[position].reason_counts.keys(), column.merges) catch _ {
-      panic("the check found no loss")
-    }
-  })
-
+  plans = @plan(report.columns.map(found => found.reason_counts.keys()))
   columns = List.filled_by(@columns.size, position => {
     found = report.columns[position]
     ColumnCodes.of(found.name, plans[position], found.reason_counts)
   })
 
   Export { rows: rows.map(row => @write_row(row, plans)), codebook: Codebook { columns } }
+}
+
+// Plans each column for the reasons that occur in it. No column may have a loss.
+fn Table.plan(self, reasons: [List<Reason>]) -> List<Plan> {
+  needs = List.filled_by(@columns.size, position => {
+    plan.uncoded_reasons(@columns[position].target, reasons[position], @columns[position].merges)
+  })
+
+  choices = sharing.choose_codes(@columns.map(column => column.target), needs)
+  List.filled_by(@columns.size, position => {
+    (column, choice) = (@columns[position], choices[position])
+    numbers = choice.values().map(number => Int(number))
+    Plan.with_numbers(column.target, reasons[position], column.merges, choice.keys(), numbers)
+  })
 }
 
 fn Table.write_row(self, row: [Text], plans: [Plan]) -> List<Text> {

@@ -1,9 +1,5 @@
-import missing { CodeEntry, Column, Convention, Reason, Report, Table }
-import ./survey { age_and_rating, column, column_to, messy_rows, region }
-
-fn entry(reason: Reason, code: Str, count: Int, reads_as: Reason? = none) -> CodeEntry {
-  CodeEntry { reason, code, reads_as: reads_as else reason, count }
-}
+import missing { Convention, Report, Table }
+import ./survey { age_and_rating, column, column_to, entry, messy_rows, region }
 
 test "a table with no rows is exported with no rows and no codes" {
   exported = Table.new([column("q1", 1, 5, 1), column("q2", 1, 5, 1)]).export([])

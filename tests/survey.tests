@@ -1,5 +1,5 @@
 // The columns that the tests of tables are made from.
-import missing { Column, Convention, Reason, Table, Width }
+import missing { CodeEntry, Column, Convention, Reason, Table, Width }
 
 pub const survey_codes: List<(Str, Reason)> = [
   ("DK", :unknown),
@@ -38,4 +38,8 @@ pub const messy_rows: List<List<Text>> = [
 
 pub fn region(source: Convention, target: Convention) -> Table {
   Table.new([Column { name: "region", source, target }])
+}
+
+pub fn entry(reason: Reason, code: Str, count: Int, reads_as: Reason? = none) -> CodeEntry {
+  CodeEntry { reason, code, reads_as: reads_as else reason, count }
 }
