@@ -1,11 +1,13 @@
 // What the codes in an exported table mean.
 import ./convention { Convention }
+import ./lines
 import ./plan { Plan }
 import ./reason { Reason }
 
 pub data Codebook {
   // There's one for each of the table's columns, in order.
   columns: List<ColumnCodes>,
+  warnings: List<Warning>,
 }
 
 pub data ColumnCodes {
@@ -19,6 +21,29 @@ pub data ColumnCodes {
 // It reads back as another reason only if it was merged into that one.
 pub data CodeEntry { reason: Reason, code: Text, reads_as: Reason, count: Int }
 
+// A new code that another column reads as a different reason.
+pub data Warning {
+  code: Text,
+  // Each reason that it's read as, with the names of the columns that read it so.
+  meanings: Map<Reason, List<Text>>,
+}
+
+internal fn Codebook.of(take columns: List<ColumnCodes>, new_codes: [Text]) -> Codebook {
+  warnings = Set.of(new_codes).filter_map(code => warning_for(code, columns))
+  Codebook { columns, warnings }
+}
+
+fn warning_for(code: Str, columns: [ColumnCodes]) -> Warning? {
+  var meanings = Map<Reason, List<Text>>()
+  for column in columns {
+    if column.convention.reason_for(code) is some(reason) {
+      meanings.get_or_insert(reason, []).push(column.name)
+    }
+  }
+
+  if meanings.size > 1 { Warning { code, meanings } } else { none }
+}
+
 internal fn ColumnCodes.of(name: Str, plan: Plan, reason_counts: Map<Reason, Int>) -> ColumnCodes {
   require every reason, _ in reason_counts { plan.codes.has(reason) }
 
@@ -29,4 +54,26 @@ internal fn ColumnCodes.of(name: Str, plan: Plan, reason_counts: Map<Reason, Int
   })
 
   ColumnCodes { name, convention: plan.convention, entries }
+}
+
+// It has a line for each entry, and then for each warning.
+Codebook is Shown {
+  fn text(self) -> Text {
+    entries = @columns.flat_map(column => column.entries.map(entry => "{column.name}: {entry}"))
+    lines.join(entries + @warnings.map(warning => "warning: {warning}"))
+  }
+}
+
+CodeEntry is Shown {
+  fn text(self) -> Text {
+    merge = if @reads_as == @reason { "" } else { ", which reads back as {@reads_as}" }
+    "{@reason} is written as \"{@code}\"{merge} ({@count.with_noun("cell", "cells")})"
+  }
+}
+
+Warning is Shown {
+  fn text(self) -> Text {
+    meanings = @meanings.map((reason, names) => "{reason} in {names.join(", ")}")
+    "\"{@code}\" means {meanings.join(" and ")}"
+  }
 }

@@ -63,7 +63,22 @@ pub fn Table.export(self, rows: [List<Text>]) -> Export fails Report {
     ColumnCodes.of(found.name, plans[position], found.reason_counts)
   })
 
-  Export { rows: rows.map(row => @write_row(row, plans)), codebook: Codebook { columns } }
+  Export {
+    rows: rows.map(row => @write_row(row, plans)),
+    codebook: Codebook.of(columns, @new_codes(plans)),
+  }
+}
+
+// Lists the codes that the plans write, and that their own targets didn't declare.
+fn Table.new_codes(self, plans: [Plan]) -> List<Text> {
+  var codes = List<Text>()
+  for position, column in @columns {
+    for _, code in plans[position].codes {
+      if column.target.reason_for(code) is none { codes.push(code) }
+    }
+  }
+
+  codes
 }
 
 // Plans each column for the reasons that occur in it. No column may have a loss.

@@ -12,6 +12,7 @@ test "two ratings get the same code for a reason" {
   expect exported.rows == [["9", "3"], ["8", "8"], ["4", "8"]]
   expect exported.codebook.columns.map(codes => codes.entries)
     == [[entry(:unknown, "9", 1), entry(:refused, "8", 1)], [entry(:refused, "8", 2)]]
+  expect exported.codebook.warnings == []
 }
 
 test "a shared code is safe in every column that needs it" {
@@ -33,12 +34,14 @@ test "columns get their own codes if no number is safe in both" {
   expect exported.rows == [["9", "999"], ["8", "998"], ["2", "9"], ["3", "99"]]
   expect exported.codebook.columns[1].convention.read_all(["9", "99"])
     == [:value("9"), :value("99")]
+  expect exported.codebook.warnings == []
 }
 
 test "a number that a target declares for the reason comes before a fresh one" {
   a = column("a", 0, 99, 2, codes: [("-7", :unknown), ("-9", :refused)])
-  expect written([a, column("b", 0, 99, 2)], [["1", "DK"], ["2", "REF"], ["DK", "NA"]])
-    == [["1", "-7"], ["2", "-9"], ["-7", "-8"]]
+  exported = Table.new([a, column("b", 0, 99, 2)]).export([["1", "DK"], ["2", "REF"], ["DK", "NA"]])
+  expect exported.rows == [["1", "-7"], ["2", "-9"], ["-7", "-8"]]
+  expect exported.codebook.warnings == []
 }
 
 test "so does one that a column further left has just been given" {
