@@ -54,7 +54,7 @@ pub data Model {
 
 pub fn Model.fits(self, text: Str) -> Bool { text.size <= (@width else text.size) }
 
-fn Model.is_same(self, a: Token, b: Token) -> Bool {
+pub fn Model.is_same(self, a: Token, b: Token) -> Bool {
   a.bare == b.bare or (@values is :numbers(_) and is_same_number(a, b))
 }
 
@@ -68,7 +68,7 @@ pub fn Model.is_valid(self, token: Token) -> Bool {
   }
 }
 
-fn Model.single_reason(self, token: Token) -> Reason? {
+pub fn Model.single_reason(self, token: Token) -> Reason? {
   @codes.first_where(((code, _)) => @is_same(code, token))?.1
 }
 

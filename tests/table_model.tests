@@ -1,0 +1,312 @@
+// Compares tables with the model of a field, by trying every number and every pair of cells.
+import missing {
+  BadRow, BadValue, Collision, Column, ColumnReport, Convention, Export, Loss, Merges, NewCodes,
+  Plan, Problem, Reason, Refusal, Table,
+}
+import ../model { Declaration, Ends, Model, Spelling, Token, Values, spelled, whole }
+
+// These are in the usual order, and each source's code for one is its name.
+const reasons: List<Reason> = [:unknown, :refused, :not_applicable, :other("lost"), :unspecified]
+
+// No target here is wider than 2, so these are all the numbers that could be codes.
+const numbers: List<Token> = List.filled_by(109, index => whole(index - 9))
+
+type Pick = Int where 0 <= it <= 4
+type Narrow = Int where 1 <= it <= 2
+
+// Columns compete for the numbers that they'd take first, so most that are drawn are near those.
+type Step = Int where 0 <= it <= 4
+type Near = below_nine(Step) | below_ninety_nine(Step) | above_minus_nine(Step)
+
+fn Near.number(self) -> Int {
+  match self {
+    :below_nine(step) => 9 - step
+    :below_ninety_nine(step) => 99 - step
+    :above_minus_nine(step) => step - 9
+  }
+}
+
+type DrawnValues = up_to(Near) | categories(List<(Near, Spelling)>) | free_text
+type DrawnCode = single(Near, Pick) | respelled(Near, Spelling, Pick) | range(Near, Step, Pick)
+
+data DrawnColumn {
+  source_holds_numbers: Bool,
+  values: DrawnValues,
+  width: Narrow,
+  new_codes: NewCodes?,
+  codes: (DrawnCode?, DrawnCode?),
+  merge: (Pick, Pick)?,
+}
+
+// A column, and the models of its source and its target.
+data Modeled { column: Column, source: Model, target: Model }
+
+fn DrawnColumn.modeled(self, name: Str) -> Modeled {
+  codes = reasons.map(reason => (Token { bare: "{reason}" }, reason))
+  source_values: Values = if @source_holds_numbers {
+    :numbers(Ends { low: none, high: none })
+  } else {
+    :free_text
+  }
+
+  source_model = Model { values: source_values, width: none, codes }
+  var source = source_model.blank_convention()
+  for (code, reason) in codes { source.declare(code.bare, reason) }
+
+  values: Values = match @values {
+    :up_to(end) =>
+      :numbers(Ends { low: min(end.number(), 0) * 10, high: max(end.number(), 1) * 10 })
+    :categories(names) => :categories(names.map(((near, how)) => spelled(near.number() * 10, how)))
+    :free_text => :free_text
+  }
+
+  var model = Model { values, width: @width, new_codes: @new_codes else :allowed }
+  var target = model.blank_convention()
+  for code in [@codes.0, @codes.1] {
+    model.declare(edit target, match code else continue {
+      :single(near, pick) => Declaration.single(whole(near.number()), reasons[pick])
+      :respelled(near, how, pick) =>
+        Declaration.single(spelled(near.number() * 10, how), reasons[pick])
+      :range(near, size, pick) => {
+        Declaration.range(
+          Ends { low: (near.number() - size) * 10, high: near.number() * 10 },
+          reasons[pick],
+        )
+      }
+    })
+  }
+
+  var merges = Merges()
+  if @merge is some((from, to)) { merges[reasons[from]] = reasons[to] }
+  Modeled { column: Column { name, source, target, merges }, source: source_model, target: model }
+}
+
+fn Modeled.loss(self, occurring: [Reason]) -> Loss? {
+  _ = Plan.new(@column.target, occurring, @column.merges) catch loss { return loss }
+  none
+}
+
+fn Modeled.problem(self, token: Token) -> Problem? {
+  if @target.passes_for_code(token) { return :is_a_code(token.text()) }
+  if not @target.is_valid(token) { return :not_valid(token.text()) }
+  if @target.fitted(token) is none { :too_wide(token.text()) } else { none }
+}
+
+// Checks what's reported of a column. Each cell has its row's index.
+fn Modeled.expect_report(self, cells: [(Size, Token)], found: ColumnReport) {
+  occurring = reasons.filter(reason => cells.any(cell => @source.reason_for(cell.1) == reason))
+  expect found.loss == @loss(occurring)
+  expect found.reason_counts.map((reason, count) => (reason, count))
+    == occurring.map(reason => (reason, cells.count(cell => @source.reason_for(cell.1) == reason)))
+
+  values = cells.filter(cell => @source.reason_for(cell.1) is none)
+  var expected = List<BadValue>()
+  for (first_index, token) in values {
+    alike = values.filter(other => other.1.text() == token.text())
+    if alike[0].0 == first_index and @problem(token) is some(problem) {
+      expected.push(:refusal(Refusal {
+        value: token.text(),
+        problem,
+        first_index,
+        count: alike.size,
+      }))
+    }
+
+    group = values.filter(other => @target.is_same(other.1, token))
+    firsts = group.filter(a => not group.any(b => b.0 < a.0 and @source.is_same(a.1, b.1)))
+    if group[0].0 == first_index and firsts.size > 1 {
+      expected.push(:collision(Collision {
+        values: firsts.map(cell => cell.1.text()),
+        first_index,
+      }))
+    }
+  }
+
+  expect found.bad_values == expected
+}
+
+type DrawnCell = absent(Pick) | one(Spelling, Bool) | number(Near, Spelling)
+
+fn DrawnCell.token(self) -> Token {
+  match self {
+    :absent(pick) => Token { bare: "{reasons[pick]}" }
+    :one(how, is_padded) => Token { ..spelled(10, how), is_padded }
+    :number(near, how) => spelled(near.number() * 10, how)
+  }
+}
+
+type Misshapen = short | long
+
+test "a check agrees with the model, and an export succeeds exactly when it finds nothing" (
+  left: DrawnColumn,
+  right: DrawnColumn,
+  drawn: List<(DrawnCell, DrawnCell, Misshapen?)>,
+) {
+  columns = [left.modeled("left"), right.modeled("right")]
+  survey = Table.new(columns.map(modeled => modeled.column))
+  var tokens = List<List<Token>>()
+  for (a, b, shape) in drawn {
+    tokens.push(match shape {
+      some(:short) => [a.token()]
+      some(:long) => [a.token(), b.token(), a.token()]
+      else => [a.token(), b.token()]
+    })
+  }
+
+  rows = tokens.map(row => row.map(token => token.text()))
+  indexes = List.filled_by(rows.size, index => Size(index))
+  report = survey.check(rows)
+  expect report.bad_rows == indexes
+    .filter(index => rows[index].size != 2)
+    .map(index => BadRow { index, cell_count: rows[index].size, column_count: 2 })
+
+  for position, modeled in columns {
+    cells =
+      indexes.filter(index => rows[index].size == 2).map(index => (index, tokens[index][position]))
+    modeled.expect_report(cells, report.columns[position])
+  }
+
+  // Few tables have no obstacle, so this exports as many of the rows as it can.
+  var kept = List<List<Token>>()
+  for row in tokens {
+    more = kept + [row]
+    texts = more.map(cells => cells.map(token => token.text()))
+    exported = survey.export(texts) catch refusal {
+      expect refusal == survey.check(texts) and refusal.obstacle_count() > 0
+      continue
+    }
+
+    expect survey.check(texts).obstacle_count() == 0
+    expect_cells(columns, more, exported)
+    kept = more
+  }
+}
+
+fn expect_cells(columns: [Modeled], rows: [List<Token>], exported: Export) {
+  expect exported.rows.map(row => row.size) == rows.map(row => row.size)
+  for position, modeled in columns {
+    codes = exported.codebook.columns[position]
+    for index, row in rows {
+      written = exported.rows[index][position]
+      if modeled.source.reason_for(row[position]) is some(reason) {
+        meant = modeled.column.merges.get(reason) else reason
+        expect codes.convention.read(written) == :absent(meant) and modeled.target.fits(written)
+        expect codes.entries.any(
+          entry => (entry.reason, entry.code, entry.reads_as) == (reason, written, meant)
+        )
+      } else {
+        expect written == modeled.target.fitted(row[position])
+        expect codes.convention.read(written) == :value(written)
+      }
+    }
+
+    expect codes.entries.map(entry => entry.count)
+      == reasons
+        .map(reason => rows.count(row => modeled.source.reason_for(row[position]) == reason))
+        .filter(count => count > 0)
+  }
+}
+
+// Checks each new code against the rules for sharing, and returns the targets with those codes.
+fn expect_sharing(columns: [Modeled], exported: Export) -> List<Model> {
+  var targets = columns.map(modeled => modeled.target)
+  for reason in reasons {
+    var given = List<(Size, Token)>()
+    for position, codes in exported.codebook.columns {
+      entry = codes.entries.first_where(entry => entry.reads_as == reason) else continue
+      if targets[position].has_code(reason) { continue }
+      given.push(
+        (
+          position,
+          numbers.first_where(number => number.bare == entry.code) else panic("it's a number"),
+        )
+      )
+    }
+
+    clear = numbers.filter(
+      number => targets.all(target => (target.reason_for(number) else reason) == reason)
+    )
+    common =
+      clear.filter(number => given.all(((position, _)) => targets[position].is_spare(number)))
+    for (position, code) in given {
+      expect targets[position].is_spare(code)
+      expect common.is_empty() or code == given[0].1
+
+      open = if common.is_empty() {
+        clear.filter(number => targets[position].is_spare(number))
+      } else {
+        common
+      }
+
+      familiar =
+        open.filter(number => targets.any(target => target.single_reason(number) == reason))
+      expect open.is_empty() or open.has(code)
+      expect familiar.is_empty() or familiar.has(code)
+      targets[position].codes.push((code, reason))
+    }
+  }
+
+  targets
+}
+
+fn expect_warnings(columns: [Modeled], targets: [Model], exported: Export) {
+  var expected = Map<Text, Map<Reason, List<Text>>>()
+  for position, target in targets {
+    for (code, reason) in target.codes[columns[position].target.codes.size..] {
+      if targets.all(other => (other.reason_for(code) else reason) == reason) { continue }
+
+      var meanings = Map<Reason, List<Text>>()
+      for at, other in targets {
+        meanings.get_or_insert(other.reason_for(code) else continue, [])
+          .push(columns[at].column.name)
+      }
+
+      expected[code.bare] = meanings
+    }
+  }
+
+  expect exported.codebook.warnings.size == expected.size
+  expect Map.of(exported.codebook.warnings, warning => (warning.code, warning.meanings)) == expected
+}
+
+// A column in which some reasons occur.
+data Occurring { column: DrawnColumn, first: Pick, others: (Pick?, Pick?, Pick?) }
+
+fn Occurring.reasons(self) -> List<Reason> {
+  [@first, @others.0 else @first, @others.1 else @first, @others.2 else @first].map(
+    pick => reasons[pick]
+  )
+}
+
+test "new codes follow the rules for sharing, and never cause a loss" (drawn: List<Occurring>) {
+  var columns = List<Modeled>(), rows = List.filled(4, List<Token>())
+  for occurring in drawn.first_items(8) {
+    var modeled = occurring.column.modeled("column {columns.size}")
+    if modeled.loss(reasons.filter(reason => occurring.reasons().has(reason))) is some(loss) {
+      modeled.column.merges = loss.remedy else continue
+    }
+
+    columns.push(modeled)
+    for index, reason in occurring.reasons() { rows[index].push(Token { bare: "{reason}" }) }
+  }
+
+  survey = Table.new(columns.map(modeled => modeled.column))
+  exported = survey.export(rows.map(row => row.map(token => token.text())))
+  expect_cells(columns, rows, exported)
+  expect_warnings(columns, expect_sharing(columns, exported), exported)
+}
+
+type Copies = Int where 1 <= it <= 3
+
+test "a column gets the codes that it would alone, by itself or beside its copies" (
+  drawn: Occurring,
+  copies: Copies,
+) {
+  column = Column { ..drawn.column.modeled("").column, merges: Map() }
+  cells = column.source.read_all(drawn.reasons().map(reason => "{reason}"))
+  plan = Plan.new(column.target, missing.reasons_in(cells)) catch _ { return }
+
+  survey = Table.new(List.filled_by(copies, index => Column { ..column, name: "copy {index}" }))
+  exported = survey.export(drawn.reasons().map(reason => List.filled(copies, "{reason}")))
+  expect exported.rows == plan.write_all(cells).map(code => List.filled(copies, code))
+}
