@@ -62,6 +62,11 @@ test "such a number is passed over if another column reads it as another reason"
   expect written([a, b, column("c", 1, 5, 1)], [["1", "1", "DK"]]) == [["1", "1", "9"]]
 }
 
+test "or if a column with no clear number has taken it for an earlier reason" {
+  columns = [column("a", 1, 5, 1, [("9", :refused)]), column("b", 0, 8, 1), column("c", 1, 5, 1)]
+  expect written(columns, [["1", "DK", "REF"]]) == [["1", "9", "8"]]
+}
+
 test "a range is avoided by other reasons, except for a single code inside it" {
   var target = Convention.numbers("1", "5", codes: [("8", :refused)])
   target.declare_range(:other("skipped"), "7", "9")
