@@ -1,6 +1,6 @@
 // The harms that must never happen, stated about a whole conversion. This file is only here for its
 // proofs, and the package's users can't import it.
-import ./missing { Convention, NewCodes, Plan, Reason, Width }
+import ./missing { Column, Convention, NewCodes, Plan, Reason, Table, Width }
 import ./src/number { Number }
 
 // Converts a column, and returns it with the convention that describes it.
@@ -145,4 +145,42 @@ pub fn code_between(
   }
 
   Plan.new(target, [reason]).write(:absent(reason))
+}
+
+// Exports two texts from a column of text to a field of numbers, and returns what they become.
+pub fn export_as_numbers(a: Str, b: Str, width: Width?) -> (Text, Text) {
+  // Two different texts never leave a table as the same number, however that's spelled.
+  claim if succeeds and a.trim() != b.trim() { not is_same_value(result.0, result.1) }
+
+  column = Column {
+    name: "",
+    source: Convention.free_text(),
+    target: Convention.numbers(width: width),
+  }
+
+  rows = Table.new([column]).export([[a], [b]]).rows
+  (rows[0][0], rows[1][0])
+}
+
+// Exports a table, and returns what one column has in two of its rows.
+pub fn export_cells(
+  survey: Table,
+  rows: [List<Text>],
+  position: Size,
+  i: Size,
+  j: Size,
+) -> (Text, Text) {
+  require position < survey.columns.size, i < rows.size, j < rows.size
+  spec column = survey.columns[position]
+
+  // Whatever codes the other columns share, a column with no merges writes two cells alike only if
+  // both are real, or both are absent for the same reason.
+  claim if succeeds and result.0 == result.1 and column.merges.is_empty() {
+    rows[i].get(position) is some(a)
+      and rows[j].get(position) is some(b)
+      and column.source.reason_for(a) == column.source.reason_for(b)
+  }
+
+  written = survey.export(rows).rows
+  (written[i][position], written[j][position])
 }

@@ -45,7 +45,8 @@ fn warning_for(code: Str, columns: [ColumnCodes]) -> Warning? {
 }
 
 internal fn ColumnCodes.of(name: Str, plan: Plan, reason_counts: Map<Reason, Int>) -> ColumnCodes {
-  require every reason, _ in reason_counts { plan.codes.has(reason) }
+  proved require every reason, _ in reason_counts { plan.codes.has(reason) }
+  claim result.name == name and identical(result.convention, plan.convention)
 
   entries = reason_counts.map((reason, count) => {
     code = plan.codes[reason]

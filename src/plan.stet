@@ -99,6 +99,9 @@ pub fn Plan.new(target: Convention, reasons: [Reason], merges: Merges = Map()) -
     every reason, code in result.codes { is_safe_for(code, merged(reason, merges), target) }
   }
 
+  claim if succeeds { result.is_made_for(target, reasons, merges) }
+  claim succeeds == has_enough_codes(target, reasons, merges)
+
   // There's a loss only if no choice of new codes would have avoided one.
   claim every choice: Map<Reason, Int> {
     if is_enough(choice, target, reasons, merges) { succeeds }
@@ -145,8 +148,22 @@ pub fn Plan.new(target: Convention, reasons: [Reason], merges: Merges = Map()) -
 
 // Lists the reasons, after merges, that need a new code.
 internal fn uncoded_reasons(target: Convention, reasons: [Reason], merges: Merges) -> List<Reason> {
+  claim result.all_distinct(reason => reason)
+  claim every reason in reasons {
+    target.has_code_for(merged(reason, merges)) or result.has(merged(reason, merges))
+  }
+
+  claim every lost in result {
+    not target.has_code_for(lost) and any reason in reasons { merged(reason, merges) == lost }
+  }
+
   wanted = Set.of(reasons.map(reason => merged(reason, merges))).keys()
   wanted.filter(reason => target.code_for(reason) is none)
+}
+
+internal spec fn has_enough_codes(target: Convention, reasons: [Reason], merges: Merges) -> Bool {
+  count = uncoded_reasons(target, reasons, merges).size
+  target.spare_numbers(count).size == count
 }
 
 // Makes the plan in which each uncoded reason has the number at the same position.
@@ -162,6 +179,9 @@ internal fn Plan.with_numbers(
   proved require every reason in reasons {
     target.has_code_for(merged(reason, merges)) or uncoded.has(merged(reason, merges))
   }
+
+  claim never panics
+  claim result.is_made_for(target, reasons, merges)
 
   convention = with_new_codes(target, uncoded, numbers)
   var codes = Map<Reason, Text>()
@@ -183,8 +203,27 @@ internal fn Plan.with_numbers(
   Plan { reserved_numbers: convention.reserved_numbers(), convention, codes }
 }
 
+// Whether it does all that `Plan.new` claims of a plan that it returns.
+internal spec fn Plan.is_made_for(
+  self,
+  target: Convention,
+  reasons: [Reason],
+  merges: Merges,
+) -> Bool {
+  @convention.is_like(target)
+    and (every reason in reasons {
+      @codes.get(reason) is some(code) and @convention.reason_for(code) == merged(reason, merges)
+    })
+    and (every text: Text {
+      if target.is_valid(text) or target.reason_for(text) is not none {
+        @convention.reason_for(text) == target.reason_for(text)
+      }
+    })
+    and every reason, code in @codes { is_safe_for(code, merged(reason, merges), target) }
+}
+
 // Whether a code is the target's own for a reason, or is a safe new one if the target has none.
-spec fn is_safe_for(code: Str, reason: Reason, target: Convention) -> Bool {
+internal spec fn is_safe_for(code: Str, reason: Reason, target: Convention) -> Bool {
   if target.has_code_for(reason) { return target.code_for(reason) == code }
   any number: Int { code == "{number}" and target.may_choose(number) }
 }
@@ -291,6 +330,7 @@ pub fn Plan.write(self, cell: Cell) -> Text fails Problem {
   claim if succeeds { @is_faithful(cell, result) }
   claim if cell is :absent(reason) { fails == not @codes.has(reason) }
   claim if cell is :value(value) { (fails :is_a_code(_)) == @could_be_code(value) }
+  claim if cell is :value(value) { succeeds == can_hold(@convention, value) }
   claim if cell is :value(value) and not @could_be_code(value) and @convention.is_valid(value) {
     (if @convention.fits(value) { succeeds and result == value })
       and if @convention.fits(value.trim()) { succeeds }
@@ -304,6 +344,25 @@ pub fn Plan.write(self, cell: Cell) -> Text fails Problem {
       @convention.fitted(value) else fail :too_wide(value)
     }
   }
+}
+
+// Whether a real value can be written to a field.
+internal spec fn can_hold(field: Convention, value: Str) -> Bool {
+  field.reason_for(value) is none
+    and not (Number.parse(value.trim()) is some(number) and field.reserves(number))
+    and field.is_valid(value)
+    and field.fitted(value) is not none
+}
+
+// New codes make no difference to which values can be written.
+internal proof fn Plan.holds_what_its_target_does(
+  self,
+  target: Convention,
+  reasons: [Reason],
+  merges: Merges,
+) {
+  require @is_made_for(target, reasons, merges)
+  claim every value: Text { can_hold(@convention, value) == can_hold(target, value) }
 }
 
 // Whether a real value is a code, or could become one in a spreadsheet.

@@ -48,6 +48,9 @@ pub fn reasons_in(cells: [Cell]) -> List<Reason> {
 
 // Puts reasons in that same order, without repeats.
 internal fn in_order(reasons: [Reason]) -> List<Reason> {
+  claim result.all_distinct(reason => reason)
+  claim every reason: Reason { result.has(reason) == reasons.has(reason) }
+
   reasons_in(reasons.map(reason => Cell.absent(reason)))
 }
 

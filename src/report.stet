@@ -42,6 +42,11 @@ pub fn BadValue.first_index(self) -> Size {
 }
 
 pub fn Report.obstacle_count(self) -> Int {
+  claim result >= 0
+  claim (result == 0)
+    == (@bad_rows.is_empty()
+      and every column in @columns { column.loss is none and column.bad_values.is_empty() })
+
   @bad_rows.size + @columns.sum(column => column.obstacle_count())
 }
 

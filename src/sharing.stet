@@ -6,23 +6,33 @@ import ./spare { CodeNumber, Space, Span }
 // A column's new codes, in the order that they were settled.
 pub type Choice = Map<Reason, CodeNumber>
 
-// Gives each target a number for each of the reasons that it needs one for. It must have enough
-// spare numbers for them by itself.
+// Gives each target a number for each of the reasons that it needs one for.
 pub fn choose_codes(targets: [Convention], needs: [List<Reason>]) -> List<Choice> {
-  spaces = targets.map(target => target.code_space())
+  proved require needs.size == targets.size and every position, target in targets {
+    target.spare_numbers(needs[position].size).size == needs[position].size
+  }
+
+  // Whatever the other columns take, one that has enough numbers by itself gets all that it needs.
+  claim never panics
+  claim result.size == targets.size and every position, choice in result {
+    are_different(choice)
+      and (every _, number in choice { targets[position].may_choose(number) })
+      and every reason in needs[position] { choice.has(reason) }
+  }
+
   singles = Set.of(targets.flat_map(target => target.single_numbers())).keys()
   ranges = Set.of(targets.flat_map(target => target.range_spans())).keys()
+  var columns =
+    List.filled_by(targets.size, position => Progress.new(targets[position], needs[position]))
+  spec start = columns
 
-  var choices = List.filled(targets.size, Choice()), chosen = Set<CodeNumber>()
-  for reason in reason.in_order(needs.flat_map(reasons => reasons)) {
-    positions = List
-      .filled_by(needs.size, position => position)
-      .filter(position => needs[position].has(reason))
-    demands = positions.map(position => Demand {
-      space: spaces[position],
-      count: needs[position].size,
-      used: Set.of(choices[position].values()),
-    })
+  var chosen = Set<CodeNumber>()
+  reasons = reason.in_order(needs.flat_map(wanted => wanted))
+  for index, reason in reasons {
+    invariant columns.size == start.size and every position, column in columns {
+      column.follows(start[position])
+        and every done in reasons[..index] { not column.waits_for(done) }
+    }
 
     familiar = singles.filter(single => single.1 == reason).map(single => single.0)
     clear = Preference {
@@ -32,13 +42,17 @@ pub fn choose_codes(targets: [Convention], needs: [List<Reason>]) -> List<Choice
       chosen,
     }
 
-    for index, number in settle(demands, clear, Preference { familiar: Set.of(familiar) }) {
-      choices[positions[index]][reason] = number
-      chosen.add(number)
-    }
+    settle(edit columns, reason, clear, Preference { familiar: Set.of(familiar) })
+    chosen.extend(columns.filter_map(column => column.choice.get(reason)))
   }
 
-  choices
+  columns.map(column => column.choice)
+}
+
+pub spec fn are_different(choice: Choice) -> Bool {
+  every reason, number in choice {
+    every other, its_number in choice { other == reason or its_number != number }
+  }
 }
 
 // Whether no column reads a number as another reason. Those chosen so far are for earlier reasons.
@@ -54,26 +68,74 @@ fn is_clear(
 
 // Gives one reason a number in each column that needs it, from left to right.
 fn settle(
-  demands: [Demand],
+  edit columns: List<Progress>,
+  reason: Reason,
   take clear: Preference,
   take last_resort: Preference,
-) -> List<CodeNumber> {
-  if Demand.joint(demands).pick(clear) is some(number) { return List.filled(demands.size, number) }
+) {
+  proved require last_resort.avoids_nothing()
+  claim columns.size == (old columns).size and every position, column in columns {
+    column.follows((old columns)[position]) and not column.waits_for(reason)
+  }
 
-  var numbers = List<CodeNumber>()
-  for demand in demands {
-    number = if demand.pick(clear) is some(found) {
+  demands =
+    columns.filter_map(column => if column.waits_for(reason) { column.demand() } else { none })
+  common = Demand.joint(demands).pick(clear)
+  for position, edit column in columns {
+    invariant last_resort.avoids_nothing()
+
+    if not column.waits_for(reason) { continue }
+
+    number = if (common else column.demand().pick(clear)) is some(found) {
       clear.familiar.add(found)
       found
     } else {
-      demand.pick(last_resort) else panic("a column with no loss has a spare number left")
+      proof column.has_a_number_left(reason)
+      column.demand().pick(last_resort) else panic("a column with no loss has a number left")
     }
 
     last_resort.familiar.add(number)
-    numbers.push(number)
+    column.choice[reason] = number
   }
+}
 
-  numbers
+// A column's spare numbers, the reasons that need one, and those that have one so far.
+type Progress { space: Space, needs: List<Reason>, choice: Choice = Map() }
+  claim @space.choose(@needs.size).size == @needs.size
+  claim are_different(@choice)
+    and every reason, number in @choice { @needs.has(reason) and @space.has(number) }
+
+fn Progress.new(target: Convention, needs: [Reason]) -> Progress {
+  proved require target.spare_numbers(needs.size).size == needs.size
+
+  Progress { space: target.code_space(), needs }
+}
+
+fn Progress.waits_for(self, reason: Reason) -> Bool {
+  @needs.has(reason) and not @choice.has(reason)
+}
+
+fn Progress.demand(self) -> Demand {
+  Demand { space: @space, count: @needs.size, used: Set.of(@choice.values()) }
+}
+
+// Whether it's the same column, with at least the codes that it had.
+spec fn Progress.follows(self, earlier: Progress) -> Bool {
+  identical(@space, earlier.space)
+    and @needs == earlier.needs
+    and every reason, _ in earlier.choice { @choice.has(reason) }
+}
+
+// It has taken fewer numbers than it needs, and there were enough.
+proof fn Progress.has_a_number_left(self, reason: Reason) {
+  require @waits_for(reason)
+  claim any number: CodeNumber { @space.has(number) and not @choice.values().has(number) }
+
+  pigeonhole(@choice.keys() + [reason], other => other, @needs)
+  numbers = @space.choose(@needs.size)
+  if every number in numbers { @choice.values().has(CodeNumber(number)) } {
+    pigeonhole(numbers, number => CodeNumber(number), @choice.values())
+  }
 }
 
 // Which numbers to try first for a reason, and which to avoid.
@@ -86,6 +148,8 @@ data Preference {
   chosen: Set<CodeNumber> = Set(),
 }
 
+spec fn Preference.avoids_nothing(self) -> Bool { @declared.is_empty() and @chosen.is_empty() }
+
 // What a column asks of a new code, or what several do that are to get the same one.
 data Demand {
   space: Space,
@@ -94,7 +158,17 @@ data Demand {
   used: Set<CodeNumber>,
 }
 
+spec fn Demand.accepts(self, number: CodeNumber) -> Bool {
+  @space.has(number) and not @used.has(number)
+}
+
 fn Demand.joint(demands: [Demand]) -> Demand {
+  claim every number: CodeNumber {
+    if result.accepts(number) {
+      every demand in demands { demand.accepts(number) }
+    }
+  }
+
   Demand {
     space: Space.common(demands.map(demand => demand.space)),
     count: demands.map(demand => demand.count).max() else 0,
@@ -103,6 +177,11 @@ fn Demand.joint(demands: [Demand]) -> Demand {
 }
 
 fn Demand.pick(self, preference: Preference) -> CodeNumber? {
+  claim if result is some(number) { @accepts(number) }
+  claim if result is none and preference.avoids_nothing() {
+    every number: CodeNumber { not @accepts(number) }
+  }
+
   if @space.best_of(preference.familiar.difference(@used).keys()) is some(number) { return number }
 
   // Its own codes stay in the series, so that it goes on from 999 to 998 as it would alone.
@@ -113,4 +192,10 @@ fn Demand.pick(self, preference: Preference) -> CodeNumber? {
   CodeNumber(number)
 }
 
-fn spans_of(numbers: Set<CodeNumber>) -> List<Span> { numbers.map(number => Span.only(number)) }
+fn spans_of(numbers: Set<CodeNumber>) -> List<Span> {
+  claim every number: CodeNumber {
+    numbers.has(number) == any span in result { span.has(number) }
+  }
+
+  numbers.map(number => Span.only(number))
+}

@@ -149,6 +149,7 @@ fn with_digits(digits: Int) -> Span { Span { low: nines(digits - 1) + 1, high: n
 
 // The numbers in a room that are neither valid nor reserved.
 pub data Space { room: Span, valid: List<Span>, reserved: List<Span> }
+  where -beyond_codes < room.low and room.high < beyond_codes
 
 pub fn Space.has(self, number: Int) -> Bool {
   @room.has(number)
@@ -156,14 +157,42 @@ pub fn Space.has(self, number: Int) -> Bool {
     and not @reserved.any(span => span.has(number))
 }
 
-pub fn Space.choose(self, count: Size) -> List<Int> { choose(@room, @valid, @reserved, count) }
+pub fn Space.choose(self, count: Size) -> List<Int> {
+  claim result.size <= count and result.all_distinct(number => number)
+  claim every number in result { @has(number) }
+  claim if result.size < count {
+    every number: Int {
+      if @has(number) { result.has(number) }
+    }
+  }
 
-pub fn Space.without(self, spans: [Span]) -> Space { Space { ..self, reserved: @reserved + spans } }
+  choose(@room, @valid, @reserved, count)
+}
+
+pub fn Space.without(self, spans: [Span]) -> Space {
+  claim every number: Int {
+    result.has(number) == (@has(number) and not any span in spans { span.has(number) })
+  }
+
+  Space { ..self, reserved: @reserved + spans }
+}
 
 // The numbers that are in all of these spaces.
 pub fn Space.common(spaces: [Space]) -> Space {
-  var room = Span { low: -beyond_codes, high: beyond_codes }
-  for space in spaces { room = room.within(space.room) }
+  claim every number: Int {
+    if result.has(number) {
+      every space in spaces { space.has(number) }
+    }
+  }
+
+  var room = Span { low: 1 - beyond_codes, high: beyond_codes - 1 }
+  for index, space in spaces {
+    invariant every done in spaces[..index] {
+      done.room.low <= room.low and room.high <= done.room.high
+    }
+
+    room = room.within(space.room)
+  }
 
   Space {
     room,
@@ -174,6 +203,8 @@ pub fn Space.common(spaces: [Space]) -> Space {
 
 // Returns the number that `choose` would take first, if these were the only free ones.
 pub fn Space.best_of(self, numbers: [CodeNumber]) -> CodeNumber? {
+  claim if result is some(best) { @has(best) and numbers.has(best) }
+
   highest_valid = @valid.map(span => span.high).max() else 0
   lowest_valid = @valid.map(span => span.low).min() else 0
   numbers.filter(number => @has(number)).min_by(number => {

@@ -16,8 +16,15 @@ RepeatedName is Shown {
 
 // Declares a table whose rows have a cell for each of these columns, in this order.
 pub fn Table.new(take columns: List<Column>) -> Table fails RepeatedName {
+  claim succeeds == (old columns).all_distinct(column => column.name)
+  claim if succeeds { identical(result.columns, old columns) }
+
   var names = Set<Text>()
-  for column in columns {
+  for index, column in columns {
+    invariant columns[..index].all_distinct(done => done.name) and every name: Text {
+      names.has(name) == any done in columns[..index] { done.name == name }
+    }
+
     if not names.add(column.name) { fail RepeatedName { name: column.name } }
   }
 
@@ -26,8 +33,16 @@ pub fn Table.new(take columns: List<Column>) -> Table fails RepeatedName {
 
 // Finds every obstacle to exporting some rows, which have no header.
 pub fn Table.check(self, rows: [List<Text>]) -> Report {
+  claim result.bad_rows.is_empty() == every row in rows { row.size == @columns.size }
+  claim if result.bad_rows.is_empty() { @is_judged_by(result, rows) }
+
   var bad_rows = List<BadRow>(), good_indexes = List<Size>()
   for index, row in rows {
+    invariant bad_rows.is_empty() == every done in rows[..index] { done.size == @columns.size }
+    invariant if bad_rows.is_empty() {
+      good_indexes.size == index and every at, good in good_indexes { good == at }
+    }
+
     if row.size == @columns.size {
       good_indexes.push(index)
     } else {
@@ -39,7 +54,23 @@ pub fn Table.check(self, rows: [List<Text>]) -> Report {
     @columns[position].check(good_indexes.map(index => rows[index][position]), good_indexes)
   })
 
+  prove if bad_rows.is_empty() {
+    every position in 0..@columns.size {
+      good_indexes.map(index => rows[index][position]) == cells_at(rows, position)
+    }
+  }
+
   Report { bad_rows, columns }
+}
+
+spec fn Table.is_judged_by(self, report: Report, rows: [List<Text>]) -> Bool {
+  report.columns.size == @columns.size and every position, column in @columns {
+    column.is_judged_by(report.columns[position], cells_at(rows, position))
+  }
+}
+
+spec fn cells_at(rows: [List<Text>], position: Int) -> [Text] {
+  rows.map(row => row.get(position) else "")
 }
 
 // Gives each column the merges that a report offers for its loss. A loss that has no remedy stays.
@@ -54,8 +85,68 @@ pub data Export { rows: List<List<Text>>, codebook: Codebook }
 
 // Writes some rows to the columns' targets, or else fails with the report that `check` gives.
 pub fn Table.export(self, rows: [List<Text>]) -> Export fails Report {
+  claim succeeds == (@check(rows).obstacle_count() == 0)
+  claim if fails report { identical(report, @check(rows)) }
+  claim if succeeds { @is_faithful(rows, result) }
+
+  // Two real values that differ in a column's source never leave as one value.
+  claim if succeeds and @is_faithful(rows, result) {
+    every position, column in @columns {
+      every i, a in rows {
+        every j, b in rows {
+          column.source.reason_for(a[position]) is not none
+            or column.source.reason_for(b[position]) is not none
+            or column.source.is_same(a[position], b[position])
+            or not column.target.is_same(result.rows[i][position], result.rows[j][position])
+        }
+      }
+    }
+  }
+
   report = @check(rows)
   if report.obstacle_count() > 0 { fail report }
+
+  prove every position, column in @columns {
+    every a in rows {
+      every b in rows {
+        if column.source.reason_for(a[position]) is none
+            and column.source.reason_for(b[position]) is none {
+          not column.confuses(a[position], b[position])
+        }
+      }
+    }
+  } by {
+    prove cells_at(rows, position).has(a[position]) and cells_at(rows, position).has(b[position])
+  }
+
+  @write(rows, report)
+}
+
+// Whether the rows keep their shape, and each cell reads back by the codebook.
+pub spec fn Table.is_faithful(self, rows: [List<Text>], exported: Export) -> Bool {
+  exported.codebook.columns.size == @columns.size
+    and exported.rows.size == rows.size
+    and every index, row in rows {
+      row.size == @columns.size
+        and exported.rows[index].size == row.size
+        and every position, column in @columns {
+          column.is_faithful(
+            row[position],
+            exported.rows[index][position],
+            exported.codebook.columns[position].convention,
+          )
+        }
+    }
+}
+
+fn Table.write(self, rows: [List<Text>], report: Report) -> Export {
+  proved require (every row in rows { row.size == @columns.size }) and @is_judged_by(report, rows)
+  proved require every found in report.columns {
+    found.loss is none and found.bad_values.is_empty()
+  }
+
+  claim never panics
+  claim @is_faithful(rows, result)
 
   plans = @plan(report.columns.map(found => found.reason_counts.keys()))
   columns = List.filled_by(@columns.size, position => {
@@ -63,14 +154,73 @@ pub fn Table.export(self, rows: [List<Text>]) -> Export fails Report {
     ColumnCodes.of(found.name, plans[position], found.reason_counts)
   })
 
+  prove every row in rows {
+    every position, column in @columns { column.is_ready(row[position], plans[position]) }
+  } by {
+    found = report.columns[position]
+    prove cells_at(rows, position).has(row[position])
+    column.readies(found, cells_at(rows, position), plans[position], row[position])
+  }
+
   Export {
     rows: rows.map(row => @write_row(row, plans)),
     codebook: Codebook.of(columns, @new_codes(plans)),
   }
 }
 
+// Plans each column for the reasons that occur in it.
+fn Table.plan(self, reasons: [List<Reason>]) -> List<Plan> {
+  proved require reasons.size == @columns.size and every position, column in @columns {
+    plan.has_enough_codes(column.target, reasons[position], column.merges)
+  }
+
+  claim never panics
+  claim result.size == @columns.size and every position, column in @columns {
+    result[position].is_made_for(column.target, reasons[position], column.merges)
+  }
+
+  var needs = List<List<Reason>>()
+  for position, column in @columns {
+    invariant needs.size == position and every done, wanted in needs {
+      @columns[done].target.spare_numbers(wanted.size).size == wanted.size
+        and every reason in reasons[done] { not @columns[done].lacks_code(reason, wanted) }
+    }
+
+    needs.push(column.needs(reasons[position]))
+  }
+
+  choices = sharing.choose_codes(@columns.map(column => column.target), needs)
+  var plans = List<Plan>()
+  for position, column in @columns {
+    invariant plans.size == position and every done, planned in plans {
+      planned.is_made_for(@columns[done].target, reasons[done], @columns[done].merges)
+    }
+
+    prove every reason in needs[position] { choices[position].keys().has(reason) }
+    plans.push(column.plan(reasons[position], choices[position]))
+  }
+
+  plans
+}
+
+fn Table.write_row(self, row: [Text], plans: [Plan]) -> List<Text> {
+  proved require row.size == plans.size == @columns.size
+    and every position, column in @columns { column.is_ready(row[position], plans[position]) }
+
+  claim result.size == row.size and every position, column in @columns {
+    column.is_faithful(row[position], result[position], plans[position].convention)
+  }
+
+  List.filled_by(
+    @columns.size,
+    position => @columns[position].write(row[position], plans[position]),
+  )
+}
+
 // Lists the codes that the plans write, and that their own targets didn't declare.
 fn Table.new_codes(self, plans: [Plan]) -> List<Text> {
+  proved require plans.size == @columns.size
+
   var codes = List<Text>()
   for position, column in @columns {
     for _, code in plans[position].codes {
@@ -79,26 +229,4 @@ fn Table.new_codes(self, plans: [Plan]) -> List<Text> {
   }
 
   codes
-}
-
-// Plans each column for the reasons that occur in it. No column may have a loss.
-fn Table.plan(self, reasons: [List<Reason>]) -> List<Plan> {
-  needs = List.filled_by(@columns.size, position => {
-    plan.uncoded_reasons(@columns[position].target, reasons[position], @columns[position].merges)
-  })
-
-  choices = sharing.choose_codes(@columns.map(column => column.target), needs)
-  List.filled_by(@columns.size, position => {
-    (column, choice) = (@columns[position], choices[position])
-    numbers = choice.values().map(number => Int(number))
-    Plan.with_numbers(column.target, reasons[position], column.merges, choice.keys(), numbers)
-  })
-}
-
-fn Table.write_row(self, row: [Text], plans: [Plan]) -> List<Text> {
-  List.filled_by(@columns.size, position => {
-    plans[position].write(@columns[position].source.read(row[position])) catch _ {
-      panic("the check found no cell that's refused")
-    }
-  })
 }
