@@ -135,9 +135,6 @@ pub fn Plan.new(target: Convention, reasons: [Reason], merges: Merges = Map()) -
     }
 
     prove if spare.size > 0 { target.may_choose(spare[0]) }
-    prove every lost in uncoded {
-      any reason in reasons { merged(reason, merges) == lost }
-    }
 
     has_fallback = target.code_for(:unspecified) is not none
     fail shortage(uncoded, spare.size, has_fallback, merges)

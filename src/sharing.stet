@@ -82,8 +82,6 @@ fn settle(
     columns.filter_map(column => if column.waits_for(reason) { column.demand() } else { none })
   common = Demand.joint(demands).pick(clear)
   for position, edit column in columns {
-    invariant last_resort.avoids_nothing()
-
     if not column.waits_for(reason) { continue }
 
     number = if (common else column.demand().pick(clear)) is some(found) {

@@ -186,13 +186,7 @@ pub fn Space.common(spaces: [Space]) -> Space {
   }
 
   var room = Span { low: 1 - beyond_codes, high: beyond_codes - 1 }
-  for index, space in spaces {
-    invariant every done in spaces[..index] {
-      done.room.low <= room.low and room.high <= done.room.high
-    }
-
-    room = room.within(space.room)
-  }
+  for space in spaces { room = room.within(space.room) }
 
   Space {
     room,

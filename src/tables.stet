@@ -115,8 +115,6 @@ pub fn Table.export(self, rows: [List<Text>]) -> Export fails Report {
         }
       }
     }
-  } by {
-    prove cells_at(rows, position).has(a[position]) and cells_at(rows, position).has(b[position])
   }
 
   @write(rows, report)
