@@ -1,8 +1,8 @@
 # missing
 Datasets hide absent values behind blanks, negative numbers and strings of nines. This package reads
 such codes as typed reasons for absence, chooses safe codes when you write to another convention,
-and flags undeclared values that look like codes. It works on one column of text at a time, and
-leaves the files to you.
+and flags undeclared values that look like codes. It works on a column of text or on a whole table,
+and leaves the files to you.
 
 Add it with `stet add DIR data/missing`, where DIR is this folder.
 
@@ -68,12 +68,67 @@ written as declared. A spreadsheet would merge them into one code, and no loss i
   with `:is_a_code`, since a spreadsheet would make it the code. It still reads them as real values.
   A listed category, such as `09` beside the code 9, is written.
 
-**A limit.** A cell doesn't remember whether its source held numbers or text. Writing to a field of
+**A limit.** A cell doesn't remember whether its source held numbers or text. A plan for a field of
 numbers treats `01` and `1` as one value, even if they were two categories, and no loss is reported.
-Such a column needs a target of categories or free text.
+Such a column needs a target of categories or free text. A table knows the source, and reports this.
+
+## Exporting a whole table
+```stet
+import data/missing { Column, Convention, Table }
+
+fn main() {
+  source = Convention.numbers(codes: [("DK", :unknown), ("REF", :refused)])
+  rating = Convention.numbers("1", "5", width: 1)
+  survey = Table.new([
+    Column { name: "q1", source, target: rating },
+    Column { name: "q2", source, target: rating },
+  ])
+
+  rows: List<List<Text>> = [["DK", "3"], ["REF", "REF"], ["4", "REF"]]
+  exported = survey.export(rows) catch report {
+    Console.print("{report}")  // It has a line for each obstacle and each suspect.
+    return
+  }
+
+  for row in exported.rows { Console.print(row.join(",")) }  // Prints 9,3 and 8,8 and 4,8.
+
+  // The first line is: q1: unknown is written as "9" (1 cell)
+  Console.print("{exported.codebook}")
+}
+```
+
+| Call | What it does |
+|-|-|
+| `Table.new(columns)` | Declares the columns in order. Each has a `name`, a `source`, a `target` and any `merges`. A repeated name is refused. |
+| `survey.check(rows)` | Gives a `Report`, whose `obstacle_count()` is 0 if the rows can be exported. The rows have no header. |
+| `survey.accept_remedies(report)` | Gives each column with a loss the merges of its remedy. `survey` has to be a `var`. |
+| `survey.export(rows)` | Gives the `rows` and a `codebook`, or fails with the report. Use `check` to see the suspects of rows that can be exported. |
+
+**The report** has the `bad_rows`, which have too few or too many cells and are otherwise ignored.
+Then each of its `columns` has:
+- Its `reason_counts`, and the `loss` that it would have alone for those reasons.
+- Its `bad_values`, by first row. A `:refusal` is one spelling of a real value that the target
+  refuses, with its problem and its count. A `:collision` is a group of real values that differ in
+  the source but are one value in the target, such as the categories `01` and `1` as numbers.
+- Its `suspects`, which are no obstacle.
+
+**New codes** agree across the table where they can. Reasons are settled after merges, in the order
+of `reasons_in`, and columns from left to right. A number is *clear* for a reason if no column reads
+it as another reason.
+- If a clear number is safe in every column that needs one, they all get the same. Otherwise each
+  gets a clear number that's safe there.
+- A number that's already some column's single code for the reason comes before a fresh one.
+- A column with no clear number left takes any that's safe there, so sharing never causes a loss.
+
+**The codebook** has `columns`, each with the `convention` that reads the result, and an entry for
+each reason that occurs: its `code`, the reason that it `reads_as`, and its `count` of cells. Its
+`warnings` list each new code that another column reads as a different reason.
+
+Exporting 500 columns and 10,000 rows takes about 3 seconds.
 
 ## What's proved
-Planning and writing never panic. Everything else here is about calls that return.
+Planning and writing never panic, and nor does the rest of a table's export once its check has found
+no obstacle. Everything else here is about calls that return.
 
 **Declaring and reading**
 - A field keeps the valid range or categories, the width, the codes and the `new_codes` that it was
@@ -109,6 +164,20 @@ Planning and writing never panic. Everything else here is about calls that retur
   it fits without its padding. One that's shortened is the same value, as the target compares them.
 - A column is refused only if one of its cells is, and the first such cell is reported.
 
+**Tables**
+- A table keeps the columns that it was given, and is refused exactly when a name is repeated.
+- A check finds no obstacle exactly when every row has a cell for each column, each column could be
+  planned alone for the reasons that occur in it, each real value could be written alone, and no two
+  real values that differ in a source are one value in its target.
+- An export succeeds exactly when its check finds no obstacle, and otherwise fails with that report.
+  So sharing codes never causes a loss.
+- The rows keep their order and their shape, and every cell fits its width. By the codebook's
+  convention, an absence reads back as its reason, or as the one that you merged it into. A real
+  value reads back as the same value, is one that its target accepts, and is unchanged if it fits.
+- A reason gets its target's own code if there is one, and otherwise a number that's safe as a new
+  code in that column, as under Planning.
+- Two real values that differ in a column's source never leave as one value.
+
 **Where the proofs stop.** They take "the same number" and "in the range" from the package's own
 parser and comparison. For whole numbers in plain digits, those are proved to agree with arithmetic.
 For a cell, a code or an end that has a point or an exponent, the value that it's given is only
@@ -121,5 +190,9 @@ tested, as is the order of two fractions, and which texts aren't numbers.
 - Which codes are preferred, and how a range's end is spelled.
 - That a number or an end is written if it fits only in its plain form, with or without the zero
   before its point.
+- What a table's report lists, beyond whether there's an obstacle, and what accepting its remedies
+  does.
+- That new codes agree across a table, and are clear where they can be.
+- A codebook's entries and warnings, and how it and the report are printed.
 - Which values are suspected, and that a suspect's index is that of its first cell. Suspicion is a
   guess, so it can miss a code or flag a real value.

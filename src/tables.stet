@@ -89,7 +89,8 @@ pub fn Table.export(self, rows: [List<Text>]) -> Export fails Report {
   claim if fails report { identical(report, @check(rows)) }
   claim if succeeds { @is_faithful(rows, result) }
 
-  // Two real values that differ in a column's source never leave as one value.
+  // Two real values that differ in a column's source never leave as one value. The condition on
+  // faithfulness always holds, and is only here to keep the indexes in range.
   claim if succeeds and @is_faithful(rows, result) {
     every position, column in @columns {
       every i, a in rows {
