@@ -173,7 +173,8 @@ no obstacle. Everything else here is about calls that return.
   So sharing codes never causes a loss.
 - The rows keep their order and their shape, and every cell fits its width. By the codebook's
   convention, an absence reads back as its reason, or as the one that you merged it into. A real
-  value reads back as the same value, is one that its target accepts, and is unchanged if it fits.
+  value reads back as the same value, as its target compares them. It's one that the target accepts,
+  and is unchanged if it fits.
 - A reason gets its target's own code if there is one, and otherwise a number that's safe as a new
   code in that column, as under Planning.
 - Two real values that differ in a column's source never leave as one value.
