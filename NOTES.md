@@ -1,12 +1,11 @@
 # Notes
 
 ## Open questions
-- **Can a value that its target refuses also be in a group that would become one value?** For now it
-  can: the categories 012 and 12, with a target of 1 to 9, are three obstacles, so that widening the
-  target brings no surprise. The alternative is to group only the values that can be written.
-- **Which number is shared if several are already single codes for a reason?** For now it's the one
-  that a column would prefer alone, so 9 comes before 99, and 99 before -9. The alternative is the
-  leftmost column's.
+- **Should I be told when a column can't take the number that I named?** For now I'm not: it gets
+  another code, which the codebook gives. The alternatives are a warning, which would change the
+  codebook's form, or an obstacle, which would refuse a table that can be written safely.
+- **May I name one number for two reasons?** For now I may, and it doesn't merge them. In a column
+  that needs both, the earlier reason gets it. The alternative is to refuse such a table.
 
 ## Rules that must always hold
 1. A real value is never written as a code for absence, and never comes out as a different value.
@@ -15,7 +14,7 @@
 3. Two reasons are never written alike in a column unless I asked for that. If the target can't keep
    them apart, I'm told before anything is written.
 4. A code that's chosen for me fits the target's width, lies outside its valid range, and doesn't
-   already mean something else.
+   already mean something else. So does a number that I named, wherever it's a new code.
 5. Only the codes that I declared are read as absent. A suspected code is flagged, and stays a real
    value.
 6. A real value that the target can't hold refuses the export. It's never dropped, cut short or made
@@ -26,7 +25,8 @@
 9. A table's export succeeds exactly when its check finds no obstacle. Each cell then reads back, by
    the codebook, as its own value or reason, or as the reason that I merged it into.
 10. Two real values that differ in a column's source never leave a table as one value.
-11. Sharing codes across a table never causes a loss.
+11. Sharing codes across a table never causes a loss, and nor does naming a number.
+12. The codebook gives the codes that were really written.
 
 ## Other rules
 - A target's own code may lie inside its valid range, as 99 does among ages from 0 to 120. It's
@@ -81,16 +81,30 @@
   valid, whether or not 9 would have become a new code.
 - Refused spellings are told apart by their exact text, padding included. A group that would become
   one value has the first spelling of each of its source's values.
+- A refused value can also be in such a group. The categories 012 and 12, with a target of 1 to 9,
+  are three obstacles, so that widening the target brings no surprise.
 - In a column, the loss comes first. Refused values and groups follow in one list, by first row, and
   a refusal comes before a group that starts in the same row.
 - Accepting a report's remedies replaces the merges of the columns that it names. A loss with no
-  remedy stays an obstacle.
+  remedy stays an obstacle. The numbers that I named stay with the table.
 - A column reads a number as it would read that number's plain text in a cell, whether or not the
   reason occurs there. So a range of codes makes its numbers unclear for other reasons, but the code
   09 in a field of text says nothing about 9 in other columns.
-- A fresh number comes from a series that's long enough for all of the column's new codes, as it
-  does for a single column, with the numbers that aren't clear left out. Columns that get the same
-  number use a series that's long enough for the one that needs most.
+- A number that I name for a reason is the first choice in each column that needs a new code for
+  that reason, after merges, even if it isn't clear. Named numbers are given out before any others,
+  so an earlier reason never takes one from a column that needs it.
+- A column passes over a named number that isn't safe there as a new code, or that its `new_codes`
+  rules out, or that has more than 15 digits. The columns that pass over it share a code among
+  themselves, by the usual rules.
+- A named number isn't clear for any other reason, even if its own reason occurs nowhere. A column
+  with no clear number left may still take it, with a warning only if some column reads it otherwise.
+- A named number is in a column's entries and convention only if that column writes it.
+- Of several numbers that are already single codes for a reason, the one that a column would prefer
+  alone is shared, so 9 comes before 99, and 99 before -9.
+- A fresh number comes from a series that's long enough for all of the column's new codes, named
+  ones included, as it does for a single column. Numbers that aren't clear are left out, except for
+  the column's own new codes. Columns that get the same number use a series that's long enough for
+  the one that needs most.
 - A column with no clear number left still prefers one that's already a single code for the reason.
 - The codebook has one warning for each new code that columns read differently, which names every
   column that reads it as a reason. Two targets' own codes may disagree without a warning.
