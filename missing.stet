@@ -10,6 +10,7 @@ import ./src/plan
 import ./src/reason
 import ./src/report
 import ./src/shapes
+import ./src/sharing
 import ./src/tables
 
 // What a cell means.
@@ -37,6 +38,7 @@ pub type BadCell = plan.BadCell
 // Declaring a whole table, and checking it.
 pub type Table = tables.Table
 pub type Column = column.Column
+pub type NamedCodes = sharing.NamedCodes
 pub type RepeatedName = tables.RepeatedName
 pub type Report = report.Report
 pub type BadRow = report.BadRow

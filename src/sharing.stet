@@ -6,8 +6,15 @@ import ./spare { CodeNumber, Space, Span }
 // A column's new codes, in the order that they were settled.
 pub type Choice = Map<Reason, CodeNumber>
 
+// The number to try first for a reason, in each column that needs a new code for it.
+pub type NamedCodes = Map<Reason, Int>
+
 // Gives each target a number for each of the reasons that it needs one for.
-pub fn choose_codes(targets: [Convention], needs: [List<Reason>]) -> List<Choice> {
+pub fn choose_codes(
+  targets: [Convention],
+  needs: [List<Reason>],
+  named: NamedCodes,
+) -> List<Choice> {
   proved require needs.size == targets.size and every position, target in targets {
     target.spare_numbers(needs[position].size).size == needs[position].size
   }
@@ -22,8 +29,12 @@ pub fn choose_codes(targets: [Convention], needs: [List<Reason>]) -> List<Choice
 
   singles = Set.of(targets.flat_map(target => target.single_numbers())).keys()
   ranges = Set.of(targets.flat_map(target => target.range_spans())).keys()
-  var columns =
-    List.filled_by(targets.size, position => Progress.new(targets[position], needs[position]))
+
+  // Named numbers are given out first, or an earlier reason with no clear number could take one.
+  var columns = List.filled_by(
+    targets.size,
+    position => Progress.new(targets[position], needs[position], named),
+  )
   spec start = columns
 
   var chosen = Set<CodeNumber>()
@@ -103,10 +114,21 @@ type Progress { space: Space, needs: List<Reason>, choice: Choice = Map() }
   claim are_different(@choice)
     and every reason, number in @choice { @needs.has(reason) and @space.has(number) }
 
-fn Progress.new(target: Convention, needs: [Reason]) -> Progress {
+// Starts a column with each named number that it needs, and that's safe there. If two reasons have
+// the same one, the earlier gets it.
+fn Progress.new(target: Convention, needs: [Reason], named: NamedCodes) -> Progress {
   proved require target.spare_numbers(needs.size).size == needs.size
 
-  Progress { space: target.code_space(), needs }
+  space = target.code_space()
+  var choice = Choice()
+  for reason in reason.in_order(needs) {
+    number = named.get(reason) else continue
+    if space.has(number) and not choice.any((_, taken) => taken == number) {
+      choice[reason] = CodeNumber(number)
+    }
+  }
+
+  Progress { space, needs, choice }
 }
 
 fn Progress.waits_for(self, reason: Reason) -> Bool {

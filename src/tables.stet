@@ -4,9 +4,9 @@ import ./column { Column }
 import ./plan { Plan }
 import ./report { BadRow, Report }
 import ./reason { Reason }
-import ./sharing
+import ./sharing { NamedCodes }
 
-pub type Table { pub readonly columns: List<Column> }
+pub type Table { pub readonly columns: List<Column>, pub readonly named_codes: NamedCodes }
 
 pub data RepeatedName { name: Text }
 
@@ -14,10 +14,13 @@ RepeatedName is Shown {
   fn text(self) -> Text { "two columns are named \"{@name}\"" }
 }
 
-// Declares a table whose rows have a cell for each of these columns, in this order.
-pub fn Table.new(take columns: List<Column>) -> Table fails RepeatedName {
+// Declares a table whose rows have a cell for each of these columns, in this order. A named code is
+// the first choice for its reason in each column that needs a new one, if it's safe there.
+pub fn Table.new(take columns: List<Column>, take named_codes: NamedCodes = Map()) -> Table
+    fails RepeatedName {
   claim succeeds == (old columns).all_distinct(column => column.name)
   claim if succeeds { identical(result.columns, old columns) }
+  claim if succeeds { identical(result.named_codes, old named_codes) }
 
   var names = Set<Text>()
   for index, column in columns {
@@ -28,7 +31,7 @@ pub fn Table.new(take columns: List<Column>) -> Table fails RepeatedName {
     if not names.add(column.name) { fail RepeatedName { name: column.name } }
   }
 
-  Table { columns }
+  Table { columns, named_codes }
 }
 
 // Finds every obstacle to exporting some rows, which have no header.
@@ -188,7 +191,7 @@ fn Table.plan(self, reasons: [List<Reason>]) -> List<Plan> {
     needs.push(column.needs(reasons[position]))
   }
 
-  choices = sharing.choose_codes(@columns.map(column => column.target), needs)
+  choices = sharing.choose_codes(@columns.map(column => column.target), needs, @named_codes)
   var plans = List<Plan>()
   for position, column in @columns {
     invariant plans.size == position and every done, planned in plans {

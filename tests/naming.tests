@@ -1,0 +1,114 @@
+import missing { Column, Convention, Reason, Table }
+import ./survey { column, column_to, entry, survey_codes }
+
+fn naming(columns: [Column], numbers: [(Reason, Int)]) -> Table {
+  Table.new(columns, named_codes: Map.of_pairs(numbers))
+}
+
+test "a named number is written in each column that needs a code for its reason" {
+  columns = [column("q1", 1, 5, 2), column("q2", 1, 5, 2)]
+  rows: List<List<Text>> = [["DK", "3"], ["REF", "REF"], ["4", "REF"]]
+  exported = naming(columns, [(:unknown, -1), (:refused, -2)]).export(rows)
+  expect exported.rows == [["-1", "3"], ["-2", "-2"], ["4", "-2"]]
+  expect exported.codebook.warnings == []
+  expect naming(columns, []).export(rows).rows == [["9", "3"], ["8", "8"], ["4", "8"]]
+}
+
+test "a reason keeps its number whichever others occur, and the codebook has only what's written" {
+  survey = naming([column("q1", 1, 5, 1)], [(:unknown, 9), (:refused, 8)])
+  exported = survey.export([["REF"], ["2"]])
+  expect exported.rows == [["8"], ["2"]]
+  expect exported.codebook.columns[0].entries == [entry(:refused, "8", 1)]
+  expect exported.codebook.columns[0].convention.read("9") == :value("9")
+  expect survey.export([["REF"], ["DK"]]).rows == [["8"], ["9"]]
+}
+
+test "a target still writes its own code, and the other columns don't follow it" {
+  columns = [column("a", 0, 99, 2, codes: [("-7", :unknown)]), column("b", 0, 99, 2)]
+  exported = naming(columns, [(:unknown, -1)]).export([["DK", "DK"]])
+  expect exported.rows == [["-7", "-1"]]
+  expect exported.codebook.warnings == []
+}
+
+test "a merged reason gets the number of the one that it was merged into" {
+  age = Column { ..column("age", 0, 120, 3), merges: Map.of_pairs([(:refused, :unknown)]) }
+  survey = naming([age, column("income", 0, 999999, 6)], [(:unknown, -1), (:refused, -2)])
+  exported = survey.export([["REF", "REF"]])
+  expect exported.rows == [["-1", "-2"]]
+  expect exported.codebook.columns[0].entries == [entry(:refused, "-1", 1, reads_as: :unknown)]
+}
+
+test "named numbers stay when remedies are accepted" {
+  var survey = naming([column("rating", 0, 7, 1)], [(:unspecified, 9)])
+  rows: List<List<Text>> = [["DK"], ["REF"], ["NA"]]
+  report = survey.check(rows)
+  expect report.obstacle_count() == 1
+  expect report.columns[0].loss is some(loss) and loss.reasons == [:refused, :not_applicable]
+
+  survey.accept_remedies(report)
+  expect survey.export(rows).rows == [["8"], ["9"], ["9"]]
+}
+
+test "a reason of my own can have a number" {
+  source = Convention.numbers(codes: survey_codes + [("SKIP", :other("skipped"))])
+  survey = naming([Column { ..column("score", 0, 10, 2), source }], [(:other("skipped"), 77)])
+  expect survey.export([["SKIP"], ["DK"], ["7"]]).rows == [["77"], ["99"], ["7"]]
+}
+
+test "a number that another column reads as another reason is written, with a warning" {
+  columns = [column("a", 1, 5, 2, codes: [("-1", :refused)]), column("b", 1, 5, 2)]
+  exported = naming(columns, [(:unknown, -1)]).export([["REF", "DK"]])
+  expect exported.rows == [["-1", "-1"]]
+  expect exported.codebook.warnings.map(warning => "{warning}")
+    == [`"-1" means refused in a and unknown in b`]
+}
+
+test "a column passes over a number that isn't safe there, and the codebook says what it wrote" {
+  target = each(
+    Convention.numbers("1", "5", width: 1),
+    Convention.numbers("-5", "5", width: 2),
+    Convention.numbers("1", "5", width: 2, codes: [("-1", :refused)]),
+    Convention.numbers("1", "5", width: 2, new_codes: :unsigned),
+    Convention.categories(["1", "-01"]),
+  )
+
+  survey = naming([column_to("a", target), column("b", 1, 5, 2)], [(:unknown, -1)])
+  exported = survey.export([["DK", "DK"]])
+  expect exported.rows == [["9", "-1"]]
+  expect exported.codebook.columns.map(codes => codes.entries)
+    == [[entry(:unknown, "9", 1)], [entry(:unknown, "-1", 1)]]
+  expect exported.codebook.columns[0].convention.reason_for("-1") == target.reason_for("-1")
+}
+
+test "the columns that pass over a number share another" {
+  columns = [column("a", -5, 5, 3), column("b", 1, 5, 2), column("c", -50, 50, 3)]
+  expect naming(columns, [(:unknown, -1)]).export([["DK", "DK", "DK"]]).rows == [["99", "-1", "99"]]
+}
+
+test "a number of more than 15 digits is passed over" {
+  columns = [column("a", 1, 5, none)]
+  expect naming(columns, [(:unknown, 999_999_999_999_999)]).export([["DK"]]).rows
+    == [["999999999999999"]]
+
+  too_long = each(1_000_000_000_000_000, -1_000_000_000_000_000, Int.max_value(), Int.min_value())
+  expect naming(columns, [(:unknown, too_long)]).export([["DK"]]).rows == [["9"]]
+}
+
+test "a named number is no code for a target that allows no new ones" {
+  target = each(Convention.numbers("1", "5", new_codes: :forbidden), Convention.free_text())
+  report = naming([column_to("a", target)], [(:unknown, 9)]).check([["DK"]])
+  expect report.columns[0].loss is some(loss) and loss.reasons == [:unknown]
+}
+
+test "an earlier reason with no clear number leaves a later one its named number" {
+  columns = [column("a", 0, 7, 1), column("b", 1, 5, 1, codes: [("8", :not_applicable)])]
+  expect naming(columns, [(:refused, 9)]).export([["DK", "1"], ["REF", "1"]]).rows
+    == [["8", "1"], ["9", "1"]]
+}
+
+test "one number for two reasons goes to the earlier, after merges, in a column that needs both" {
+  a = Column { ..column("a", 1, 5, 2), merges: Map.of_pairs([(:unknown, :unspecified)]) }
+  survey = naming([a, column("b", 1, 5, 2)], [(:unspecified, -1), (:refused, -1)])
+  exported = survey.export([["DK", "DK"], ["REF", "1"]])
+  expect exported.rows == [["8", "9"], ["-1", "1"]]
+}
