@@ -37,7 +37,8 @@ pub fn choose_codes(
   )
   spec start = columns
 
-  var chosen = Set<CodeNumber>()
+  // A named number isn't clear for other reasons, even if no column needs it.
+  var chosen = Set.of(named.filter_map((_, number) => CodeNumber.of(number)))
   reasons = reason.in_order(needs.flat_map(wanted => wanted))
   for index, reason in reasons {
     invariant columns.size == start.size and every position, column in columns {
@@ -66,7 +67,8 @@ pub spec fn are_different(choice: Choice) -> Bool {
   }
 }
 
-// Whether no column reads a number as another reason. Those chosen so far are for earlier reasons.
+// Whether no column reads a number as another reason. Those chosen so far are for earlier reasons,
+// or were named. A column that still waits has passed over its own reason's named number.
 fn is_clear(
   number: CodeNumber,
   reason: Reason,
@@ -163,7 +165,7 @@ data Preference {
   // Single codes that the reason has already. They're never avoided, since one may lie inside
   // another reason's range.
   familiar: Set<CodeNumber>,
-  // The codes that the targets declare for other reasons, and those that were chosen for them.
+  // The codes that the targets declare for other reasons, and those chosen or named for them.
   declared: List<Span> = [],
   chosen: Set<CodeNumber> = Set(),
 }

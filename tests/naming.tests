@@ -112,3 +112,40 @@ test "one number for two reasons goes to the earlier, after merges, in a column 
   exported = survey.export([["DK", "DK"], ["REF", "1"]])
   expect exported.rows == [["8", "9"], ["-1", "1"]]
 }
+
+test "one number for two reasons is written for each in different columns, with a warning" {
+  survey = naming([column("a", 1, 5, 2), column("b", 1, 5, 2)], [(:unknown, -1), (:refused, -1)])
+  exported = survey.export([["DK", "REF"]])
+  expect exported.rows == [["-1", "-1"]]
+  expect exported.codebook.warnings.map(warning => "{warning}")
+    == [`"-1" means unknown in a and refused in b`]
+}
+
+test "a named number isn't clear for another reason, even if its own occurs nowhere" {
+  survey = naming([column("q1", 1, 5, 1)], [(:refused, 9)])
+  expect survey.export([["DK"], ["REF"]]).rows == [["8"], ["9"]]
+  expect survey.export([["DK"]]).rows == [["8"]]
+}
+
+test "nor is it clear for a reason whose own number was passed over" {
+  survey = naming([column("q1", 1, 5, 1)], [(:unknown, -1), (:refused, 9)])
+  expect survey.export([["DK"]]).rows == [["8"]]
+}
+
+test "nor for a reason that has it as a code in another column" {
+  columns = [column("a", 1, 5, 1, codes: [("7", :unknown)]), column("b", 1, 5, 1)]
+  expect naming(columns, [(:refused, 7)]).export([["DK", "DK"]]).rows == [["7", "9"]]
+}
+
+test "a column with no clear number takes a named one that it doesn't need, and loses nothing" {
+  exported = naming([column("a", 0, 8, 1)], [(:refused, 9)]).export([["DK"]])
+  expect exported.rows == [["9"]]
+  expect exported.codebook.columns[0].convention.read("9") == :absent(:unknown)
+  expect exported.codebook.warnings == []
+}
+
+test "a series goes on past a column's own named number" {
+  survey = naming([column("a", 0, 97, 3)], [(:refused, 99)])
+  expect survey.export([["DK"], ["REF"]]).rows == [["98"], ["99"]]
+  expect survey.export([["DK"]]).rows == [["98"]]
+}
