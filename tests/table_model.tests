@@ -1,7 +1,7 @@
 // Compares tables with the model of a field, by trying every number and every pair of cells.
 import missing {
-  BadRow, BadValue, Collision, Column, ColumnReport, Convention, Export, Loss, Merges, NewCodes,
-  Plan, Problem, Reason, Refusal, Table,
+  BadRow, BadValue, Collision, Column, ColumnReport, Convention, Export, Loss, Merges, NamedCodes,
+  NewCodes, Plan, Problem, Reason, Refusal, Table,
 }
 import ../model { Declaration, Ends, Model, Spelling, Token, Values, spelled, whole }
 
@@ -24,6 +24,10 @@ fn Near.number(self) -> Int {
     :below_ninety_nine(step) => 99 - step
     :above_minus_nine(step) => step - 9
   }
+}
+
+fn named_codes(drawn: [(Pick, Near)]) -> NamedCodes {
+  Map.of(drawn, ((pick, near)) => (reasons[pick], near.number()))
 }
 
 type DrawnValues = up_to(Near) | categories(List<(Near, Spelling)>) | free_text
@@ -141,9 +145,10 @@ test "a check agrees with the model, and an export succeeds exactly when it find
   left: DrawnColumn,
   right: DrawnColumn,
   drawn: List<(DrawnCell, DrawnCell, Misshapen?)>,
+  named: List<(Pick, Near)>,
 ) {
   columns = [left.modeled("left"), right.modeled("right")]
-  survey = Table.new(columns.map(modeled => modeled.column))
+  survey = Table.new(columns.map(modeled => modeled.column), named_codes(named))
   var tokens = List<List<Token>>()
   for (a, b, shape) in drawn {
     tokens.push(match shape {
@@ -207,9 +212,27 @@ fn expect_cells(columns: [Modeled], rows: [List<Token>], exported: Export) {
   }
 }
 
-// Checks each new code against the rules for sharing, and returns the targets with those codes.
-fn expect_sharing(columns: [Modeled], exported: Export) -> List<Model> {
+// Checks that each named number is written wherever it's needed and safe, and returns the targets
+// with those codes.
+fn expect_naming(columns: [Modeled], named: NamedCodes, exported: Export) -> List<Model> {
   var targets = columns.map(modeled => modeled.target)
+  for reason in reasons {
+    number = whole(named.get(reason) else continue)
+    for position, codes in exported.codebook.columns {
+      entry = codes.entries.first_where(entry => entry.reads_as == reason) else continue
+      if targets[position].has_code(reason) or not targets[position].is_spare(number) { continue }
+
+      expect entry.code == number.bare
+      targets[position].codes.push((number, reason))
+    }
+  }
+
+  targets
+}
+
+// Checks each new code against the rules for sharing, and returns the targets with those codes.
+fn expect_sharing(columns: [Modeled], named: NamedCodes, exported: Export) -> List<Model> {
+  var targets = expect_naming(columns, named, exported)
   for reason in reasons {
     var given = List<(Size, Token)>()
     for position, codes in exported.codebook.columns {
@@ -225,6 +248,7 @@ fn expect_sharing(columns: [Modeled], exported: Export) -> List<Model> {
 
     clear = numbers.filter(
       number => targets.all(target => (target.reason_for(number) else reason) == reason)
+        and named.all((other, its_number) => other == reason or whole(its_number) != number)
     )
     common =
       clear.filter(number => given.all(((position, _)) => targets[position].is_spare(number)))
@@ -247,6 +271,14 @@ fn expect_sharing(columns: [Modeled], exported: Export) -> List<Model> {
   }
 
   targets
+}
+
+// A column's convention has its target's codes and those that it wrote, and no others.
+fn expect_conventions(targets: [Model], exported: Export) {
+  for position, target in targets {
+    convention = exported.codebook.columns[position].convention
+    expect numbers.all(number => convention.reason_for(number.bare) == target.reason_for(number))
+  }
 }
 
 fn expect_warnings(columns: [Modeled], targets: [Model], exported: Export) {
@@ -279,6 +311,14 @@ fn Occurring.reasons(self) -> List<Reason> {
 }
 
 test "new codes follow the rules for sharing, and never cause a loss" (drawn: List<Occurring>) {
+  expect_new_codes(drawn, Map())
+}
+
+test "so they do when some numbers are named" (drawn: List<Occurring>, named: List<(Pick, Near)>) {
+  expect_new_codes(drawn, named_codes(named))
+}
+
+fn expect_new_codes(drawn: [Occurring], named: NamedCodes) {
   var columns = List<Modeled>(), rows = List.filled(4, List<Token>())
   for occurring in drawn.first_items(8) {
     var modeled = occurring.column.modeled("column {columns.size}")
@@ -290,10 +330,13 @@ test "new codes follow the rules for sharing, and never cause a loss" (drawn: Li
     for index, reason in occurring.reasons() { rows[index].push(Token { bare: "{reason}" }) }
   }
 
-  survey = Table.new(columns.map(modeled => modeled.column))
+  survey = Table.new(columns.map(modeled => modeled.column), named)
   exported = survey.export(rows.map(row => row.map(token => token.text())))
   expect_cells(columns, rows, exported)
-  expect_warnings(columns, expect_sharing(columns, exported), exported)
+
+  targets = expect_sharing(columns, named, exported)
+  expect_conventions(targets, exported)
+  expect_warnings(columns, targets, exported)
 }
 
 type Copies = Int where 1 <= it <= 3
