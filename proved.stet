@@ -2,6 +2,7 @@
 // proofs, and the package's users can't import it.
 import ./missing { Column, Convention, NewCodes, Plan, Reason, Table, Width }
 import ./src/number { Number }
+import ./src/sharing
 
 // Converts a column, and returns it with the convention that describes it.
 pub fn convert(source: Convention, column: [Text], target: Convention) -> (List<Text>, Convention) {
@@ -183,4 +184,52 @@ pub fn export_cells(
 
   written = survey.export(rows).rows
   (written[i][position], written[j][position])
+}
+
+// Exports a column whose target is declared by its ends alone, with a number named for one reason,
+// and returns one row's cell. As in `code_between`, the claim is in the user's own terms.
+pub fn export_named(
+  source: Convention,
+  low: Int,
+  high: Int,
+  width: Width,
+  reason: Reason,
+  code: Int,
+  rows: [List<Text>],
+  index: Size,
+) -> Text {
+  require index < rows.size
+  spec is_safe = "{code}".char_count() <= width
+    and (code < low or high < code)
+    and -999_999_999_999_999 <= code <= 999_999_999_999_999
+
+  // Each month's file has that number for the reason, whatever its other rows hold.
+  claim if succeeds
+      and rows[index].get(0) is some(text)
+      and source.reason_for(text) == reason
+      and is_safe {
+    result == "{code}"
+  }
+
+  target = Convention.numbers("{low}", "{high}", width)
+  prove target.is_valid("{code}") == (low <= code <= high) by {
+    number.printed_ints_keep_their_order(code, low)
+    number.printed_ints_keep_their_order(high, code)
+  }
+
+  prove every declared in target.codes() { target.reason_for(declared.text) is not none }
+  prove target.codes().is_empty()
+  prove target.reason_for("{code}") is none
+  prove target.fits("{code}") == ("{code}".char_count() <= width)
+
+  survey = Table.new([Column { name: "", source, target }], Map.of_pairs([(reason, code)]))
+  prove survey.named_codes.get(reason) == code
+  prove every other, _ in survey.named_codes { other == reason }
+  prove survey.columns.size == 1 and survey.columns[0].merges.get(reason) is none
+  prove identical(survey.columns[0].source, source)
+  prove if is_safe {
+    sharing.number_due(reason, survey.named_codes, survey.columns[0].target) == code
+  }
+
+  survey.export(rows).rows[index][0]
 }

@@ -3,7 +3,7 @@ import ./convention { Convention, Suspect }
 import ./plan { Loss, Merges, Plan }
 import ./reason { Reason }
 import ./report { BadValue, Collision, ColumnReport, Refusal }
-import ./sharing { Choice }
+import ./sharing { Choice, NamedCodes }
 
 pub data Column { name: Text, source: Convention, target: Convention, merges: Merges = Map() }
 
@@ -190,9 +190,26 @@ internal fn Column.plan(self, reasons: [Reason], choice: Choice) -> Plan {
     and every _, number in choice { @target.may_choose(number) }
   proved require every reason in reasons { not @lacks_code(reason, choice.keys()) }
   claim result.is_made_for(@target, reasons, @merges)
+  claim every reason in reasons {
+    meant = @merges.get(reason) else reason
+    @target.has_code_for(meant)
+      or (choice.get(meant) is some(number) and result.codes.get(reason) == "{number}")
+  }
 
   numbers = choice.values().map(number => Int(number))
   Plan.with_numbers(@target, reasons, @merges, choice.keys(), numbers)
+}
+
+// The named number that a reason has to be written as, after merges, if there is one.
+internal spec fn Column.number_due(self, reason: Reason, named: NamedCodes) -> Int? {
+  meant = @merges.get(reason) else reason
+  if @target.has_code_for(meant) { none } else { sharing.number_due(meant, named, @target) }
+}
+
+internal spec fn Column.honors(self, named: NamedCodes, reasons: [Reason], planned: Plan) -> Bool {
+  every reason in reasons {
+    if @number_due(reason, named) is some(number) { planned.codes.get(reason) == "{number}" }
+  }
 }
 
 // A plan for the reasons in a report can write any cell that the report found nothing wrong with.
@@ -214,8 +231,21 @@ internal proof fn Column.readies(
 internal fn Column.write(self, text: Str, planned: Plan) -> Text {
   proved require @is_ready(text, planned)
   claim @is_faithful(text, result, planned.convention)
+  claim @follows(planned, text, result)
 
   planned.write(@source.read(text)) catch _ { panic("the check found no cell that's refused") }
+}
+
+internal spec fn Column.follows(self, planned: Plan, text: Str, written: Str) -> Bool {
+  opaque
+  if @source.reason_for(text) is some(reason) { planned.codes.get(reason) == written }
+}
+
+// Whether a cell is written as the named number that's due to it, if there is one.
+internal spec fn Column.is_named(self, text: Str, written: Str, named: NamedCodes) -> Bool {
+  if @source.reason_for(text) is some(reason) and @number_due(reason, named) is some(number) {
+    written == "{number}"
+  }
 }
 
 // Whether a plan is for this column's target, and can write a cell.

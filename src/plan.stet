@@ -179,6 +179,11 @@ internal fn Plan.with_numbers(
 
   claim never panics
   claim result.is_made_for(target, reasons, merges)
+  claim every reason, code in result.codes {
+    target.has_code_for(merged(reason, merges)) or any position, given in uncoded {
+      given == merged(reason, merges) and code == "{numbers[position]}"
+    }
+  }
 
   convention = with_new_codes(target, uncoded, numbers)
   var codes = Map<Reason, Text>()
@@ -188,6 +193,12 @@ internal fn Plan.with_numbers(
       is_safe_for(code, merged(done, merges), target)
         and convention.fits(code)
         and convention.reason_for(code) == merged(done, merges)
+    }
+
+    invariant every done, code in codes {
+      target.has_code_for(merged(done, merges)) or any position, given in uncoded {
+        given == merged(done, merges) and code == "{numbers[position]}"
+      }
     }
 
     meant = merged(reason, merges)

@@ -27,6 +27,10 @@ pub fn choose_codes(
       and every reason in needs[position] { choice.has(reason) }
   }
 
+  claim result.size == targets.size and every position, choice in result {
+    honors(choice, named, targets[position], needs[position])
+  }
+
   singles = Set.of(targets.flat_map(target => target.single_numbers())).keys()
   ranges = Set.of(targets.flat_map(target => target.range_spans())).keys()
 
@@ -65,6 +69,22 @@ pub spec fn are_different(choice: Choice) -> Bool {
   every reason, number in choice {
     every other, its_number in choice { other == reason or its_number != number }
   }
+}
+
+// Whether each reason that needs a number has the one that's due to it.
+pub spec fn honors(choice: Choice, named: NamedCodes, target: Convention, needs: [Reason]) -> Bool {
+  every reason in needs {
+    if number_due(reason, named, target) is some(number) {
+      choice.get(reason) is some(given) and given == number
+    }
+  }
+}
+
+// The number that's named for a reason and for no other, if it's safe as a new code in a target.
+pub spec fn number_due(reason: Reason, named: NamedCodes, target: Convention) -> Int? {
+  number = try named.get(reason)
+  is_unshared = every other, its_number in named { other == reason or its_number != number }
+  if is_unshared and target.may_choose(number) { number } else { none }
 }
 
 // Whether no column reads a number as another reason. Those chosen so far are for earlier reasons,
@@ -120,10 +140,18 @@ type Progress { space: Space, needs: List<Reason>, choice: Choice = Map() }
 // the same one, the earlier gets it.
 fn Progress.new(target: Convention, needs: [Reason], named: NamedCodes) -> Progress {
   proved require target.spare_numbers(needs.size).size == needs.size
+  claim identical(result.space, target.code_space()) and result.needs == needs
+  claim honors(result.choice, named, target, needs)
 
   space = target.code_space()
   var choice = Choice()
-  for reason in reason.in_order(needs) {
+  reasons = reason.in_order(needs)
+  for index, reason in reasons {
+    invariant are_different(choice) and honors(choice, named, target, reasons[..index])
+    invariant every done, number in choice {
+      needs.has(done) and space.has(number) and named.get(done) == Int(number)
+    }
+
     number = named.get(reason) else continue
     if space.has(number) and not choice.any((_, taken) => taken == number) {
       choice[reason] = CodeNumber(number)
@@ -145,7 +173,7 @@ fn Progress.demand(self) -> Demand {
 spec fn Progress.follows(self, earlier: Progress) -> Bool {
   identical(@space, earlier.space)
     and @needs == earlier.needs
-    and every reason, _ in earlier.choice { @choice.has(reason) }
+    and every reason, number in earlier.choice { @choice.has(reason) and @choice[reason] == number }
 }
 
 // It has taken fewer numbers than it needs, and there were enough.

@@ -91,6 +91,7 @@ pub fn Table.export(self, rows: [List<Text>]) -> Export fails Report {
   claim succeeds == (@check(rows).obstacle_count() == 0)
   claim if fails report { identical(report, @check(rows)) }
   claim if succeeds { @is_faithful(rows, result) }
+  claim if succeeds { @writes_named_codes(rows, result.rows) }
 
   // Two real values that differ in a column's source never leave as one value. The condition on
   // faithfulness always holds, and is only here to keep the indexes in range.
@@ -141,6 +142,17 @@ pub spec fn Table.is_faithful(self, rows: [List<Text>], exported: Export) -> Boo
     }
 }
 
+// Whether each absence is written as its named number, wherever that's due.
+pub spec fn Table.writes_named_codes(self, rows: [List<Text>], written: [List<Text>]) -> Bool {
+  written.size == rows.size and every index, row in rows {
+    row.size == @columns.size
+      and written[index].size == row.size
+      and every position, column in @columns {
+        column.is_named(row[position], written[index][position], @named_codes)
+      }
+  }
+}
+
 fn Table.write(self, rows: [List<Text>], report: Report) -> Export {
   proved require (every row in rows { row.size == @columns.size }) and @is_judged_by(report, rows)
   proved require every found in report.columns {
@@ -149,6 +161,7 @@ fn Table.write(self, rows: [List<Text>], report: Report) -> Export {
 
   claim never panics
   claim @is_faithful(rows, result)
+  claim @writes_named_codes(rows, result.rows)
 
   plans = @plan(report.columns.map(found => found.reason_counts.keys()))
   columns = List.filled_by(@columns.size, position => {
@@ -164,9 +177,56 @@ fn Table.write(self, rows: [List<Text>], report: Report) -> Export {
     column.readies(found, cells_at(rows, position), plans[position], row[position])
   }
 
-  Export {
-    rows: rows.map(row => @write_row(row, plans)),
-    codebook: Codebook.of(columns, @new_codes(plans)),
+  written = rows.map(row => @write_row(row, plans))
+  prove @writes_named_codes(rows, written) by { @keeps_named_codes(rows, written, plans, report) }
+
+  Export { rows: written, codebook: Codebook.of(columns, @new_codes(plans)) }
+}
+
+// Whether each absence is written as the code that its column's plan has for it.
+spec fn Table.follows(self, plans: [Plan], rows: [List<Text>], written: [List<Text>]) -> Bool {
+  plans.size == @columns.size and written.size == rows.size and every index, row in rows {
+    row.size == @columns.size
+      and written[index].size == row.size
+      and every position, column in @columns {
+        column.follows(plans[position], row[position], written[index][position])
+      }
+  }
+}
+
+proof fn Table.keeps_named_codes(
+  self,
+  rows: [List<Text>],
+  written: [List<Text>],
+  plans: [Plan],
+  report: Report,
+) {
+  require @is_judged_by(report, rows), @follows(plans, rows, written)
+  require every position, column in @columns {
+    column.honors(@named_codes, report.columns[position].reason_counts.keys(), plans[position])
+  }
+
+  claim @writes_named_codes(rows, written)
+
+  prove every index, row in rows {
+    every position, column in @columns {
+      column.is_named(row[position], written[index][position], @named_codes)
+    }
+  } by {
+    prove cells_at(rows, position).has(row[position])
+    if column.source.reason_for(row[position]) is some(reason) {
+      prove report.columns[position].reason_counts.keys().has(reason)
+      prove column.follows(plans[position], row[position], written[index][position])
+      prove plans[position].codes.get(reason) == written[index][position]
+      prove column.honors(
+        @named_codes,
+        report.columns[position].reason_counts.keys(),
+        plans[position],
+      )
+      if column.number_due(reason, @named_codes) is some(number) {
+        prove plans[position].codes.get(reason) == "{number}"
+      }
+    }
   }
 }
 
@@ -179,6 +239,7 @@ fn Table.plan(self, reasons: [List<Reason>]) -> List<Plan> {
   claim never panics
   claim result.size == @columns.size and every position, column in @columns {
     result[position].is_made_for(column.target, reasons[position], column.merges)
+      and column.honors(@named_codes, reasons[position], result[position])
   }
 
   var needs = List<List<Reason>>()
@@ -196,6 +257,7 @@ fn Table.plan(self, reasons: [List<Reason>]) -> List<Plan> {
   for position, column in @columns {
     invariant plans.size == position and every done, planned in plans {
       planned.is_made_for(@columns[done].target, reasons[done], @columns[done].merges)
+        and @columns[done].honors(@named_codes, reasons[done], planned)
     }
 
     prove every reason in needs[position] { choices[position].keys().has(reason) }
@@ -211,6 +273,7 @@ fn Table.write_row(self, row: [Text], plans: [Plan]) -> List<Text> {
 
   claim result.size == row.size and every position, column in @columns {
     column.is_faithful(row[position], result[position], plans[position].convention)
+      and column.follows(plans[position], row[position], result[position])
   }
 
   List.filled_by(
