@@ -47,6 +47,7 @@ fn warning_for(code: Str, columns: [ColumnCodes]) -> Warning? {
 internal fn ColumnCodes.of(name: Str, plan: Plan, reason_counts: Map<Reason, Int>) -> ColumnCodes {
   proved require every reason, _ in reason_counts { plan.codes.has(reason) }
   claim result.name == name and identical(result.convention, plan.convention)
+  claim result.lists(plan, reason_counts)
 
   entries = reason_counts.map((reason, count) => {
     code = plan.codes[reason]
@@ -55,6 +56,17 @@ internal fn ColumnCodes.of(name: Str, plan: Plan, reason_counts: Map<Reason, Int
   })
 
   ColumnCodes { name, convention: plan.convention, entries }
+}
+
+// Whether it has entries for just the reasons that were counted, with the plan's codes.
+internal spec fn ColumnCodes.lists(self, plan: Plan, reason_counts: Map<Reason, Int>) -> Bool {
+  opaque
+  (every reason, _ in reason_counts {
+    any entry in @entries { entry.reason == reason }
+  })
+    and every entry in @entries {
+      reason_counts.has(entry.reason) and plan.codes.get(entry.reason) == entry.code
+    }
 }
 
 // It has a line for each entry, and then for each warning.

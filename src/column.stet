@@ -1,4 +1,5 @@
 // One column of a table, and the checks that don't depend on the other columns.
+import ./codebook { CodeEntry }
 import ./convention { Convention, Suspect }
 import ./plan { Loss, Merges, Plan }
 import ./reason { Reason }
@@ -245,6 +246,14 @@ internal spec fn Column.follows(self, planned: Plan, text: Str, written: Str) ->
 internal spec fn Column.is_named(self, text: Str, written: Str, named: NamedCodes) -> Bool {
   if @source.reason_for(text) is some(reason) and @number_due(reason, named) is some(number) {
     written == "{number}"
+  }
+}
+
+// Whether an absence has an entry, and every entry for its reason gives what it was written as.
+internal spec fn Column.is_listed(self, text: Str, written: Str, entries: [CodeEntry]) -> Bool {
+  if @source.reason_for(text) is some(reason) {
+    (any entry in entries { entry.reason == reason })
+      and every entry in entries { entry.reason != reason or entry.code == written }
   }
 }
 

@@ -1,4 +1,6 @@
 // Checking and exporting all of a table's columns together.
+part proofs/tables
+
 import ./codebook { Codebook, ColumnCodes }
 import ./column { Column }
 import ./plan { Plan }
@@ -92,6 +94,7 @@ pub fn Table.export(self, rows: [List<Text>]) -> Export fails Report {
   claim if fails report { identical(report, @check(rows)) }
   claim if succeeds { @is_faithful(rows, result) }
   claim if succeeds { @writes_named_codes(rows, result.rows) }
+  claim if succeeds { @lists_its_codes(rows, result.rows, result.codebook.columns) }
 
   // Two real values that differ in a column's source never leave as one value. The condition on
   // faithfulness always holds, and is only here to keep the indexes in range.
@@ -153,6 +156,30 @@ pub spec fn Table.writes_named_codes(self, rows: [List<Text>], written: [List<Te
   }
 }
 
+// Whether the codebook's entries give the code that each absence was written as, and no others.
+pub spec fn Table.lists_its_codes(
+  self,
+  rows: [List<Text>],
+  written: [List<Text>],
+  listed: [ColumnCodes],
+) -> Bool {
+  opaque
+  listed.size == @columns.size
+    and written.size == rows.size
+    and (every index, row in rows {
+      row.size == @columns.size
+        and written[index].size == row.size
+        and every position, column in @columns {
+          column.is_listed(row[position], written[index][position], listed[position].entries)
+        }
+    })
+    and every position, column in @columns {
+      every entry in listed[position].entries {
+        any text in cells_at(rows, position) { column.source.reason_for(text) == entry.reason }
+      }
+    }
+}
+
 fn Table.write(self, rows: [List<Text>], report: Report) -> Export {
   proved require (every row in rows { row.size == @columns.size }) and @is_judged_by(report, rows)
   proved require every found in report.columns {
@@ -162,6 +189,7 @@ fn Table.write(self, rows: [List<Text>], report: Report) -> Export {
   claim never panics
   claim @is_faithful(rows, result)
   claim @writes_named_codes(rows, result.rows)
+  claim @lists_its_codes(rows, result.rows, result.codebook.columns)
 
   plans = @plan(report.columns.map(found => found.reason_counts.keys()))
   columns = List.filled_by(@columns.size, position => {
@@ -179,55 +207,11 @@ fn Table.write(self, rows: [List<Text>], report: Report) -> Export {
 
   written = rows.map(row => @write_row(row, plans))
   prove @writes_named_codes(rows, written) by { @keeps_named_codes(rows, written, plans, report) }
+  prove @lists_its_codes(rows, written, columns) by {
+    @lists_what_it_writes(rows, written, plans, report, columns)
+  }
 
   Export { rows: written, codebook: Codebook.of(columns, @new_codes(plans)) }
-}
-
-// Whether each absence is written as the code that its column's plan has for it.
-spec fn Table.follows(self, plans: [Plan], rows: [List<Text>], written: [List<Text>]) -> Bool {
-  plans.size == @columns.size and written.size == rows.size and every index, row in rows {
-    row.size == @columns.size
-      and written[index].size == row.size
-      and every position, column in @columns {
-        column.follows(plans[position], row[position], written[index][position])
-      }
-  }
-}
-
-proof fn Table.keeps_named_codes(
-  self,
-  rows: [List<Text>],
-  written: [List<Text>],
-  plans: [Plan],
-  report: Report,
-) {
-  require @is_judged_by(report, rows), @follows(plans, rows, written)
-  require every position, column in @columns {
-    column.honors(@named_codes, report.columns[position].reason_counts.keys(), plans[position])
-  }
-
-  claim @writes_named_codes(rows, written)
-
-  prove every index, row in rows {
-    every position, column in @columns {
-      column.is_named(row[position], written[index][position], @named_codes)
-    }
-  } by {
-    prove cells_at(rows, position).has(row[position])
-    if column.source.reason_for(row[position]) is some(reason) {
-      prove report.columns[position].reason_counts.keys().has(reason)
-      prove column.follows(plans[position], row[position], written[index][position])
-      prove plans[position].codes.get(reason) == written[index][position]
-      prove column.honors(
-        @named_codes,
-        report.columns[position].reason_counts.keys(),
-        plans[position],
-      )
-      if column.number_due(reason, @named_codes) is some(number) {
-        prove plans[position].codes.get(reason) == "{number}"
-      }
-    }
-  }
 }
 
 // Plans each column for the reasons that occur in it.

@@ -1,0 +1,88 @@
+// Why rows that are written by the plans have the named numbers, and agree with the codebook.
+part of tables
+
+// Whether each absence is written as the code that its column's plan has for it.
+spec fn Table.follows(self, plans: [Plan], rows: [List<Text>], written: [List<Text>]) -> Bool {
+  plans.size == @columns.size and written.size == rows.size and every index, row in rows {
+    row.size == @columns.size
+      and written[index].size == row.size
+      and every position, column in @columns {
+        column.follows(plans[position], row[position], written[index][position])
+      }
+  }
+}
+
+proof fn Table.keeps_named_codes(
+  self,
+  rows: [List<Text>],
+  written: [List<Text>],
+  plans: [Plan],
+  report: Report,
+) {
+  require @is_judged_by(report, rows), @follows(plans, rows, written)
+  require every position, column in @columns {
+    column.honors(@named_codes, report.columns[position].reason_counts.keys(), plans[position])
+  }
+
+  claim @writes_named_codes(rows, written)
+
+  prove every index, row in rows {
+    every position, column in @columns {
+      column.is_named(row[position], written[index][position], @named_codes)
+    }
+  } by {
+    prove cells_at(rows, position).has(row[position])
+    if column.source.reason_for(row[position]) is some(reason) {
+      prove report.columns[position].reason_counts.keys().has(reason)
+      prove column.follows(plans[position], row[position], written[index][position])
+      prove plans[position].codes.get(reason) == written[index][position]
+      prove column.honors(
+        @named_codes,
+        report.columns[position].reason_counts.keys(),
+        plans[position],
+      )
+      if column.number_due(reason, @named_codes) is some(number) {
+        prove plans[position].codes.get(reason) == "{number}"
+      }
+    }
+  }
+}
+
+proof fn Table.lists_what_it_writes(
+  self,
+  rows: [List<Text>],
+  written: [List<Text>],
+  plans: [Plan],
+  report: Report,
+  listed: [ColumnCodes],
+) {
+  require @is_judged_by(report, rows), @follows(plans, rows, written)
+  require listed.size == @columns.size and every position, codes in listed {
+    codes.lists(plans[position], report.columns[position].reason_counts)
+  }
+
+  claim @lists_its_codes(rows, written, listed)
+
+  prove every index, row in rows {
+    every position, column in @columns {
+      column.is_listed(row[position], written[index][position], listed[position].entries)
+    }
+  } by {
+    prove cells_at(rows, position).has(row[position])
+    prove listed[position].lists(plans[position], report.columns[position].reason_counts)
+    if column.source.reason_for(row[position]) is some(reason) {
+      prove report.columns[position].reason_counts.has(reason)
+      prove column.follows(plans[position], row[position], written[index][position])
+      prove plans[position].codes.get(reason) == written[index][position]
+    }
+  }
+
+  prove every position, column in @columns {
+    every entry in listed[position].entries {
+      any text in cells_at(rows, position) { column.source.reason_for(text) == entry.reason }
+    }
+  } by {
+    prove listed[position].lists(plans[position], report.columns[position].reason_counts)
+    prove report.columns[position].reason_counts.has(entry.reason)
+  }
+}
