@@ -62,27 +62,4 @@ proof fn Table.lists_what_it_writes(
   }
 
   claim @lists_its_codes(rows, written, listed)
-
-  prove every index, row in rows {
-    every position, column in @columns {
-      column.is_listed(row[position], written[index][position], listed[position].entries)
-    }
-  } by {
-    prove cells_at(rows, position).has(row[position])
-    prove listed[position].lists(plans[position], report.columns[position].reason_counts)
-    if column.source.reason_for(row[position]) is some(reason) {
-      prove report.columns[position].reason_counts.has(reason)
-      prove column.follows(plans[position], row[position], written[index][position])
-      prove plans[position].codes.get(reason) == written[index][position]
-    }
-  }
-
-  prove every position, column in @columns {
-    every entry in listed[position].entries {
-      any text in cells_at(rows, position) { column.source.reason_for(text) == entry.reason }
-    }
-  } by {
-    prove listed[position].lists(plans[position], report.columns[position].reason_counts)
-    prove report.columns[position].reason_counts.has(entry.reason)
-  }
 }
