@@ -1,5 +1,6 @@
-// Exports a table of 500 columns and 10,000 rows, which should take seconds.
-import missing { Column, Convention, Table }
+// Exports a table of 500 columns and 10,000 rows, with and without named numbers, which should
+// take seconds.
+import missing { Column, Convention, NamedCodes, Table }
 
 const column_count = 500
 const row_count = 10_000
@@ -35,16 +36,33 @@ fn cell(index: Int, position: Int) -> Text {
   }
 }
 
+// Every reason has a number. The ratings are too narrow for any, and the ages for most of them.
+fn named_codes() -> NamedCodes {
+  var named: NamedCodes = Map.of_pairs([(:unknown, -1), (:refused, -2)])
+  for position in 0..column_count { named[:other("skipped {position}")] = -3 - position }
+  named
+}
+
 fn main() -> u8 {
-  survey = Table.new(List.filled_by(column_count, column))
+  columns = List.filled_by(column_count, column)
   rows = List.filled_by(
     row_count,
     index => List.filled_by(column_count, position => cell(index, position)),
   )
 
+  if reads_back(Table.new(columns), rows) and reads_back(Table.new(columns, named_codes()), rows) {
+    0
+  } else {
+    1
+  }
+}
+
+fn reads_back(survey: Table, rows: [List<Text>]) -> Bool {
   start = Clock.monotonic()
   exported = survey.export(rows)
-  Console.print("exported in {Clock.monotonic() - start}")
+  Console.print(
+    "exported with {survey.named_codes.size} named numbers in {Clock.monotonic() - start}"
+  )
 
   for index, row in rows {
     for position, text in row {
@@ -52,10 +70,10 @@ fn main() -> u8 {
         exported.codebook.columns[position].convention.read(exported.rows[index][position])
       if read_back != survey.columns[position].source.read(text) {
         Console.print("the cell at index {index} of q{position} doesn't read back")
-        return 1
+        return false
       }
     }
   }
 
-  0
+  true
 }
