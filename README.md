@@ -99,7 +99,7 @@ fn main() {
 
 | Call | What it does |
 |-|-|
-| `Table.new(columns)` | Declares the columns in order. Each has a `name`, a `source`, a `target` and any `merges`. A repeated name is refused. |
+| `Table.new(columns, named_codes)` | Declares the columns in order. Each has a `name`, a `source`, a `target` and any `merges`. A repeated name is refused. `named_codes` is optional, and is described below. |
 | `survey.check(rows)` | Gives a `Report`, whose `obstacle_count()` is 0 if the rows can be exported. The rows have no header. |
 | `survey.accept_remedies(report)` | Gives each column with a loss the merges of its remedy. `survey` has to be a `var`. |
 | `survey.export(rows)` | Gives the `rows` and a `codebook`, or fails with the report. Use `check` to see the suspects of rows that can be exported. |
@@ -114,7 +114,8 @@ Then each of its `columns` has:
 
 **New codes** agree across the table where they can. Reasons are settled after merges, in the order
 of `reasons_in`, and columns from left to right. A number is *clear* for a reason if no column reads
-it as another reason.
+it as another reason, and you haven't named it for another.
+- A number that you named for the reason comes first. The rest is for columns that don't get one.
 - If a clear number is safe in every column that needs one, they all get the same. Otherwise each
   gets a clear number that's safe there.
 - A number that's already some column's single code for the reason comes before a fresh one.
@@ -125,6 +126,38 @@ each reason that occurs: its `code`, the reason that it `reads_as`, and its `cou
 `warnings` list each new code that another column reads as a different reason.
 
 Exporting 500 columns and 10,000 rows takes about 3 seconds.
+
+### Naming a number for a reason
+New codes depend on which reasons occur, so refused can be 8 one month and 9 the next. To keep a
+reason's code the same in every file, name its number once for the table.
+
+```stet
+import data/missing { Column, Convention, Table }
+
+fn main() {
+  source = Convention.numbers(codes: [("DK", :unknown), ("REF", :refused)])
+  rating = Convention.numbers("1", "5", width: 2)
+  survey = Table.new(
+    [Column { name: "q1", source, target: rating }, Column { name: "q2", source, target: rating }],
+    named_codes: Map.of_pairs([(:unknown, -1), (:refused, -2), (:other("skipped"), 77)]),
+  )
+
+  exported = survey.export([["DK", "3"], ["REF", "REF"], ["4", "REF"]])
+  for row in exported.rows { Console.print(row.join(",")) }  // Prints -1,3 and -2,-2 and 4,-2.
+}
+```
+
+- Your number is the first choice in each column that needs a new code for the reason, after merges.
+  A target that has its own code for the reason still writes that.
+- **A column passes over a number that isn't safe there,** with no warning: one that's too wide, is
+  valid, is already a code, is ruled out by `new_codes` or has more than 15 digits. So -1 is never
+  written in a width of 1. That column gets a code as usual, which can change from file to file, and
+  the codebook gives the one that was written.
+- Other reasons avoid your number even if its reason doesn't occur, unless a column has no clear
+  number left.
+- Naming one number for two reasons doesn't merge them. In a column that needs both, the earlier
+  reason gets it. Use `merges` to write them alike.
+- Your numbers stay with the table when you accept remedies.
 
 ## What's proved
 Planning and writing never panic, and nor does the rest of a table's export once its check has found
@@ -165,18 +198,23 @@ no obstacle. Everything else here is about calls that return.
 - A column is refused only if one of its cells is, and the first such cell is reported.
 
 **Tables**
-- A table keeps the columns that it was given, and is refused exactly when a name is repeated.
+- A new table keeps the columns and the named numbers that it was given, and is refused exactly when
+  a column's name is repeated.
 - A check finds no obstacle exactly when every row has a cell for each column, each column could be
   planned alone for the reasons that occur in it, each real value could be written alone, and no two
   real values that differ in a source are one value in its target.
 - An export succeeds exactly when its check finds no obstacle, and otherwise fails with that report.
-  So sharing codes never causes a loss.
+  So sharing codes never causes a loss, and nor does naming a number.
 - The rows keep their order and their shape, and every cell fits its width. By the codebook's
   convention, an absence reads back as its reason, or as the one that you merged it into. A real
   value reads back as the same value, as its target compares them. It's one that the target accepts,
   and is unchanged if it fits.
 - A reason gets its target's own code if there is one, and otherwise a number that's safe as a new
   code in that column, as under Planning.
+- If you named a number for a reason and for no other, it's written in every column that needs a new
+  code for that reason, after merges, and in which it's safe as a new code.
+- A column's entries in the codebook are for just the reasons that occur in it, and each gives the
+  code that its reason's cells were written as.
 - Two real values that differ in a column's source never leave as one value.
 
 **Where the proofs stop.** They take "the same number" and "in the range" from the package's own
@@ -192,8 +230,11 @@ tested, as is the order of two fractions, and which texts aren't numbers.
 - That a number or an end is written if it fits only in its plain form, with or without the zero
   before its point.
 - What a table's report lists, beyond whether there's an obstacle, and what accepting its remedies
-  does.
-- That new codes agree across a table, and are clear where they can be.
-- A codebook's entries and warnings, and how it and the report are printed.
+  does, including that the named numbers stay.
+- That new codes agree across a table, and are clear where they can be. That covers other reasons
+  avoiding a named number.
+- Which reason gets a number that's named for two.
+- The rest of a codebook's entries, its warnings, that its conventions have no new code that wasn't
+  written, and how it and the report are printed.
 - Which values are suspected, and that a suspect's index is that of its first cell. Suspicion is a
   guess, so it can miss a code or flag a real value.
