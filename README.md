@@ -160,8 +160,8 @@ fn main() {
 - Your numbers stay with the table when you accept remedies.
 
 ## What's proved
-Planning and writing never panic, and nor does the rest of a table's export once its check has found
-no obstacle. Everything else here is about calls that return.
+Planning and writing never panic, and nor does a table's export if its check finds no obstacle. For
+declaring, reading and checking, the rules below hold whenever the call doesn't panic.
 
 **Declaring and reading**
 - A field keeps the valid range or categories, the width, the codes and the `new_codes` that it was
@@ -172,17 +172,18 @@ no obstacle. Everything else here is about calls that return.
 - A cell is read as absent exactly when it matches a declared code or lies in a declared range.
   Any other cell keeps its exact text.
 - `field.reasons()` has every reason that `read` can give, each once, and none that wasn't declared.
-  `reasons_in` has just the reasons that occur, each once, in the order that NOTES.md gives.
+  `reasons_in` has just the reasons that occur, each once, in this order: unknown, refused, not
+  applicable, your own by name, and unspecified.
 - Every suspect is a cell that's read as a real value. Suspects are listed once each, in the
   column's order, and a count covers all the equal cells from the suspect's index on.
 
 **Planning**
 - A reason gets the target's own code if there is one. In a range of codes, that's a whole number
   that fits and has at most 15 digits, or else an end that fits and isn't another reason's code.
-- A new code fits the width, lies outside the valid range, isn't in use, has at most 15 digits and
-  obeys `new_codes`.
-- A plan succeeds whenever there's such a new code for each reason that needs one. In a field of
-  text, 9 counts as in use if a category or a code is another spelling of it, such as 09.
+- A new code is *safe*: it fits the width, lies outside the valid range, isn't in use in that field,
+  has at most 15 digits and obeys `new_codes`. In a field of text, 9 counts as in use if a category
+  or a code is another spelling of it, such as 09.
+- A plan succeeds whenever there's a different safe number for each reason that needs a new code.
 - Each reason reads back as itself, or as what you merged it into. So two reasons never share a
   code unless you asked for that.
 - A loss names only reasons that you asked to write and that the target has no code for. It has a
@@ -200,27 +201,30 @@ no obstacle. Everything else here is about calls that return.
 **Tables**
 - A new table keeps the columns and the named numbers that it was given, and is refused exactly when
   a column's name is repeated.
-- A check finds no obstacle exactly when every row has a cell for each column, each column could be
-  planned alone for the reasons that occur in it, each real value could be written alone, and no two
-  real values that differ in a source are one value in its target.
+- A check finds no obstacle exactly when all of these hold:
+  - Every row has a cell for each column.
+  - Each column, planned alone for the reasons in it, has no loss and refuses no real value.
+  - No two real values that differ in a column's source are one value in its target.
 - An export succeeds exactly when its check finds no obstacle, and otherwise fails with that report.
   So sharing codes never causes a loss, and nor does naming a number.
 - The rows keep their order and their shape, and every cell fits its width. By the codebook's
-  convention, an absence reads back as its reason, or as the one that you merged it into. A real
-  value reads back as the same value, as its target compares them. It's one that the target accepts,
-  and is unchanged if it fits.
-- A reason gets its target's own code if there is one, and otherwise a number that's safe as a new
-  code in that column, as under Planning.
-- If you named a number for a reason and for no other, it's written in every column that needs a new
-  code for that reason, after merges, and in which it's safe as a new code.
+  convention, an absence reads back as its reason, or as the one that you merged it into.
+- A real value is valid in its target, and reads back as the same value, as that target compares
+  them. It's written unchanged if it fits.
+- A reason gets its target's own code if there is one, and otherwise a number that's safe there.
+- A number that you named for just one reason is written in every column that needs a new code for
+  that reason, after merges, if it's safe there. A column that doesn't need it for that reason may
+  still use it for another.
 - A column's entries in the codebook are for just the reasons that occur in it, and each gives the
   code that its reason's cells were written as.
 - Two real values that differ in a column's source never leave as one value.
 
-**Where the proofs stop.** They take "the same number" and "in the range" from the package's own
-parser and comparison. For whole numbers in plain digits, those are proved to agree with arithmetic.
-For a cell, a code or an end that has a point or an exponent, the value that it's given is only
-tested, as is the order of two fractions, and which texts aren't numbers.
+**Where the proofs stop**
+- They're about how this package reads what's written. A spreadsheet may still merge two values, or
+  a value and a code, such as the categories `9` and `09`, or two numbers of over 15 digits.
+- They rely on the package's own way of reading and comparing numbers. That's proved right for whole
+  numbers in plain digits. Reading a number with a point or an exponent is only tested, as are
+  comparing two fractions and telling which texts aren't numbers.
 
 **Only tested,** mostly against slow models:
 - The details of a refusal.
@@ -234,7 +238,8 @@ tested, as is the order of two fractions, and which texts aren't numbers.
 - That new codes agree across a table, and are clear where they can be. That covers other reasons
   avoiding a named number.
 - Which reason gets a number that's named for two.
-- The rest of a codebook's entries, its warnings, that its conventions have no new code that wasn't
-  written, and how it and the report are printed.
+- A codebook's column names, each entry's `reads_as` and `count`, and its warnings.
+- That a codebook's conventions have no new code that wasn't written.
+- How a report and a codebook are printed.
 - Which values are suspected, and that a suspect's index is that of its first cell. Suspicion is a
   guess, so it can miss a code or flag a real value.
