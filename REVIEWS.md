@@ -49,3 +49,50 @@ The documents allow each of these, but a user could be hurt. The sources have `D
 
 Also slow, on tables that few would have: 200 columns with 100 different reasons each took 59 s, and
 20,000 columns that each declare a different code took 27 s.
+
+## 2027-01-07, a second look at the same code (2e2da5b)
+I found one small bug, in flagging suspects, and no wrong export, lost data or panic. The code
+hasn't changed since the review above, so its bug and its five points stand.
+
+**What I tried,** through a caller that added the package as a user would:
+- 15,000 random tables against a separate model with exact decimals, aimed at what's only tested:
+  numbers with points and exponents, shortening, ranges' ends, refused declarations, each item of a
+  report and their order, suspects' indexes and counts, and exporting after remedies. All agreed.
+- Which values are suspected, with codes like those of real surveys, and exponents at their limits.
+- One table over several files: two reports' remedies, another table's report, last month's codebook
+  as this month's target, and exporting an export back again. `stet release` passes too.
+- Size: 2 million rows, 5 million refused cells, 500 columns of 1,000 categories with 26 reasons,
+  and 8,000 columns with a reason each. Each took under 5 s. 500 columns and 10,000 rows of free
+  text took 5 s with 40 codes in each source, and 27 s with 300, which few would have.
+
+### Bug: a German or Turkish code isn't suspected in capitals
+- **Input.** The source is free text, and `weiß nicht` ("don't know") means unknown. The target is
+  free text, with `DK` for unknown. The rows are `Bäcker`, `weiß nicht` and `WEISS NICHT`.
+- **The right answer** is that the check suspects `WEISS NICHT`, which is the usual way to write the
+  code in capitals. NOTES.md says that a word that differs from a declared code only in its case is
+  suspected, in any alphabet.
+- **What it did.** The check had no suspect, so that cell left as a real answer with no warning.
+  `Weiß nicht` is suspected. It also missed `weiß nicht` when the code was `WEISS NICHT`, and the
+  Turkish `BİLMİYORUM` and `YANIT YOK` when the codes were `bilmiyorum` and `yanıt yok`.
+
+### For the owner to decide
+The documents allow each of these, but a user could be hurt. They're numbered on from those above.
+
+6. **Accepting a report can bring in merges that its loss never showed.** Two tables each have a
+   column q whose target holds 0 to 7, with width 1. Only the first merges refused into unknown. Its
+   report for `DK`, `REF`, `NA`, `SKIP` loses not applicable and "skipped". If the second table
+   accepts that report, it writes refused as unknown too, and only its codebook says so. Accepting
+   two files' reports for one table also undoes part of the first, so that file fails again. Should
+   accepting add just the reasons that were lost?
+7. **A value outside its source's valid range is flagged only if it's on the list of common codes.**
+   With ages from 0 to 120, `995` isn't suspected, and goes into a wider target as an age. From 0 to
+   4, `9.99` is suspected, but `9.97`, `9.98` and `999.8` aren't. From 0 to 5000, `9996` is, but
+   `99996` isn't. Should every value that its own source rules out be a suspect?
+8. **One missed code hides others.** In a field from 0 up that holds 1 to 5, `8` and `9` are
+   suspected. Add one cell of `95` or `995`, and nothing is.
+9. **A field of text misses other spellings of a code.** If its code is `95`, then `95.0` and `095`
+   aren't suspected, and a target of numbers with width 2 gets `95.0` as a real `95`. Free text also
+   misses `999-99-9999`, `99:99`, `9,999`, `19000101`, and `999` or `NA` after a byte order mark.
+10. **A misspelled reason in `named_codes` is ignored.** I named 77 for "Skipped", the sources said
+    "skipped", and it was written as `9` with no warning. Should a table flag a name that none of
+    its sources or merges has?
