@@ -1,5 +1,5 @@
 import missing { Column, Convention, Reason, Table }
-import ./survey { column, column_to, entry, survey_codes }
+import ./survey { column, column_to, entry }
 
 fn naming(columns: [Column], numbers: [(Reason, Int)]) -> Table {
   Table.new(columns, named_codes: Map.of_pairs(numbers))
@@ -50,8 +50,7 @@ test "named numbers stay when remedies are accepted" {
 }
 
 test "a reason of my own can have a number" {
-  source = Convention.numbers(codes: survey_codes + [("SKIP", :other("skipped"))])
-  survey = naming([Column { ..column("score", 0, 10, 2), source }], [(:other("skipped"), 77)])
+  survey = naming([column("score", 0, 10, 2)], [(:other("skipped"), 77)])
   expect survey.export([["SKIP"], ["DK"], ["7"]]).rows == [["77"], ["99"], ["7"]]
 }
 

@@ -5,6 +5,7 @@ pub const survey_codes: List<(Str, Reason)> = [
   ("DK", :unknown),
   ("REF", :refused),
   ("NA", :not_applicable),
+  ("SKIP", :other("skipped")),
 ]
 
 // A column whose source holds any number, and has the survey's codes.
