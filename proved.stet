@@ -1,6 +1,6 @@
 // The harms that must never happen, stated about a whole conversion. This file is only here for its
 // proofs, and the package's users can't import it.
-import ./missing { Column, Convention, NewCodes, Plan, Reason, Table, Width }
+import ./missing { Column, Convention, NewCodes, Plan, Reason, Report, Table, Width }
 import ./src/number { Number }
 import ./src/sharing
 
@@ -184,6 +184,49 @@ pub fn export_cells(
 
   written = survey.export(rows).rows
   (written[i][position], written[j][position])
+}
+
+// Accepts any report at all, and then does the same.
+pub fn export_after_accepting(
+  survey: Table,
+  report: Report,
+  rows: [List<Text>],
+  position: Size,
+  i: Size,
+  j: Size,
+) -> (Text, Text) {
+  require position < survey.columns.size, i < rows.size, j < rows.size
+  spec column = survey.columns[position]
+
+  // Two reasons are written alike only if the column's own merges say so, or if each was either
+  // shown as lost or unspecified already.
+  claim if succeeds
+      and result.0 == result.1
+      and rows[i].get(position) is some(a)
+      and rows[j].get(position) is some(b)
+      and meant_by(a, column) is some(first)
+      and meant_by(b, column) is some(second) {
+    first == second
+      or ((first == :unspecified or shows_as_lost(report, column.name, first))
+        and (second == :unspecified or shows_as_lost(report, column.name, second)))
+  }
+
+  var accepted = survey
+  accepted.accept_remedies(report)
+  written = accepted.export(rows).rows
+  (written[i][position], written[j][position])
+}
+
+// The reason that a cell has after its column's own merges.
+spec fn meant_by(text: Str, column: Column) -> Reason? {
+  reason = try column.source.reason_for(text)
+  column.merges.get(reason) else reason
+}
+
+spec fn shows_as_lost(report: Report, name: Str, reason: Reason) -> Bool {
+  any found in report.columns {
+    found.name == name and found.loss is some(loss) and loss.reasons.has(reason)
+  }
 }
 
 // Exports a column whose target is declared by its ends alone, with a number named for one reason,

@@ -3,7 +3,7 @@ import ./codebook { CodeEntry }
 import ./convention { Convention, Suspect }
 import ./plan { Loss, Merges, Plan }
 import ./reason { Reason }
-import ./report { BadValue, Collision, ColumnReport, Refusal }
+import ./report { BadValue, Collision, ColumnReport, Refusal, Report }
 import ./sharing { Choice, NamedCodes }
 
 pub data Column { name: Text, source: Convention, target: Convention, merges: Merges = Map() }
@@ -171,6 +171,16 @@ fn Column.collision(self, group: [Spelling]) -> Collision? {
   Collision {
     values: different.map((_, same) => Text(same[0].text)),
     first_index: group[0].first_index,
+  }
+}
+
+// Whether it writes each reason as it did before, except that what a report offers to give up is
+// now unspecified.
+internal spec fn Column.gives_up_just(self, report: Report, before: Column) -> Bool {
+  identical(self, Column { ..before, merges: @merges }) and every reason: Reason {
+    meant = before.merges.get(reason) else reason
+    (@merges.get(reason) else reason)
+      == if report.offers_to_give_up(@name, meant) { :unspecified } else { meant }
   }
 }
 

@@ -52,6 +52,16 @@ pub fn Report.obstacle_count(self) -> Int {
 
 pub fn ColumnReport.obstacle_count(self) -> Int { Int(@loss is not none) + @bad_values.size }
 
+// Whether it shows a reason as lost in a column of this name, in a loss that has a remedy.
+internal spec fn Report.offers_to_give_up(self, name: Str, reason: Reason) -> Bool {
+  any found in @columns {
+    found.name == name
+      and found.loss is some(loss)
+      and loss.remedy is not none
+      and loss.reasons.has(reason)
+  }
+}
+
 // It has a line for each obstacle and each suspect.
 Report is Shown {
   fn text(self) -> Text {

@@ -80,6 +80,13 @@ spec fn cells_at(rows: [List<Text>], position: Int) -> [Text] {
 
 // Gives each column the merges that a report offers for its loss. A loss that has no remedy stays.
 pub fn Table.accept_remedies(edit self, report: Report) {
+  // Whichever table or file the report is from, a column gives up just what it shows as lost.
+  claim @columns.size == (old @columns).size and every position, column in @columns {
+    column.gives_up_just(report, (old @columns)[position])
+  }
+
+  claim identical(@named_codes, old @named_codes)
+
   remedies = Map.of(report.columns, found => (found.name, found.loss?.remedy))
   for edit column in @columns {
     if remedies.get(column.name) is some(some(remedy)) { column.merges = remedy }
