@@ -11,8 +11,8 @@
 1. A real value is never written as a code for absence, and never comes out as a different value.
    In free text, it's never written as another spelling of a code's number either.
 2. An absence is never written as a real value.
-3. Two reasons are never written alike in a column unless I asked for that. If the target can't keep
-   them apart, I'm told before anything is written.
+3. Two reasons are written alike in a column only if its own merges say so, or I accepted a report
+   that showed their loss. If the target can't keep them apart, I'm told before anything is written.
 4. A code that's chosen for me fits the target's width, lies outside its valid range, and doesn't
    already mean something else. So does a number that I named, wherever it's a new code.
 5. Only the codes that I declared are read as absent. A suspected code is flagged, and stays a real
@@ -85,8 +85,8 @@
   are three obstacles, so that widening the target brings no surprise.
 - In a column, the loss comes first. Refused values and groups follow in one list, by first row, and
   a refusal comes before a group that starts in the same row.
-- Accepting a report's remedies replaces the merges of the columns that it names. A loss with no
-  remedy stays an obstacle. The numbers that I named stay with the table.
+- Accepting a report matches its columns by name, and passes over a name that the table doesn't
+  have. The reasons that it gives up are written alike with any cells that were unspecified already.
 - A column reads a number as it would read that number's plain text in a cell, whether or not the
   reason occurs there. So a range of codes makes its numbers unclear for other reasons, but the code
   09 in a field of text says nothing about 9 in other columns.

@@ -101,7 +101,7 @@ fn main() {
 |-|-|
 | `Table.new(columns, named_codes)` | Declares the columns in order. Each has a `name`, a `source`, a `target` and any `merges`. A repeated name is refused. `named_codes` is optional, and is described below. |
 | `survey.check(rows)` | Gives a `Report`, whose `obstacle_count()` is 0 if the rows can be exported. The rows have no header. |
-| `survey.accept_remedies(report)` | Gives each column with a loss the merges of its remedy. `survey` has to be a `var`. |
+| `survey.accept_remedies(report)` | Gives up just the reasons that the report shows as lost: whatever a column would write as one of those becomes unspecified. A loss with no remedy changes nothing. The report may be another file's or another table's. `survey` has to be a `var`. |
 | `survey.export(rows)` | Gives the `rows` and a `codebook`, or fails with the report. Use `check` to see the suspects of rows that can be exported. |
 
 **The report** has the `bad_rows`, which have too few or too many cells and are otherwise ignored.
@@ -218,6 +218,10 @@ declaring, reading and checking, the rules below hold whenever the call doesn't 
 - A column's entries in the codebook are for just the reasons that occur in it, and each gives the
   code that its reason's cells were written as.
 - Two real values that differ in a column's source never leave as one value.
+- Accepting any report makes unspecified just what a column would have written as a reason that the
+  report shows as lost there, with a remedy. The other reasons, the rest of each column and the named
+  numbers stay as they were. So two reasons are written alike only if the column's own merges say
+  so, or each was shown as lost or was unspecified already.
 
 **Where the proofs stop**
 - They're about how this package reads what's written. A spreadsheet may still merge two values, or
@@ -233,8 +237,8 @@ declaring, reading and checking, the rules below hold whenever the call doesn't 
 - Which codes are preferred, and how a range's end is spelled.
 - That a number or an end is written if it fits only in its plain form, with or without the zero
   before its point.
-- What a table's report lists, beyond whether there's an obstacle, and what accepting its remedies
-  does, including that the named numbers stay.
+- What a table's report lists, beyond whether there's an obstacle, and that accepting its own report
+  ends each loss that has a remedy.
 - That new codes agree across a table, and are clear where they can be. That covers other reasons
   avoiding a named number.
 - Which reason gets a number that's named for two.

@@ -301,6 +301,15 @@ fn shortage(uncoded: [Reason], spare_count: Size, has_fallback: Bool, merges: Me
   kept_count = if has_fallback { spare_count } else { spare_count - 1 }
   prove uncoded.count(reason => reason != :unspecified) >= uncoded.size - Int(not has_fallback)
   lost = uncoded.filter(reason => reason != :unspecified).split_off(kept_count)
+  Loss { remedy: giving_up(lost, merges), reasons: lost }
+}
+
+// Returns merges that write as unspecified whatever these would write as a lost reason.
+internal fn giving_up(lost: [Reason], merges: Merges) -> Merges {
+  claim every reason: Reason {
+    merged(reason, result)
+      == if lost.has(merged(reason, merges)) { :unspecified } else { merged(reason, merges) }
+  }
 
   // Merges don't chain, so one that led to a lost reason has to lead to unspecified too.
   var remedy = merges
@@ -330,7 +339,7 @@ fn shortage(uncoded: [Reason], spare_count: Size, has_fallback: Bool, merges: Me
     if not merges.has(reason) { remedy[reason] = :unspecified }
   }
 
-  Loss { reasons: lost, remedy }
+  remedy
 }
 
 pub fn Plan.write(self, cell: Cell) -> Text fails Problem {

@@ -52,14 +52,38 @@ pub fn Report.obstacle_count(self) -> Int {
 
 pub fn ColumnReport.obstacle_count(self) -> Int { Int(@loss is not none) + @bad_values.size }
 
+// The reasons of each loss that has a remedy, by the name of its column.
+internal fn Report.reasons_to_give_up(self) -> Map<Text, List<Reason>> {
+  claim every name: Text {
+    every reason: Reason {
+      (result.get(name) is some(lost) and lost.has(reason)) == @offers_to_give_up(name, reason)
+    }
+  }
+
+  var lost = Map<Text, List<Reason>>()
+  for position, found in @columns {
+    invariant every name: Text {
+      every reason: Reason {
+        (lost.get(name) is some(reasons) and reasons.has(reason))
+          == any done in @columns[..position] { done.offers_to_give_up(name, reason) }
+      }
+    }
+
+    if found.loss is some(loss) and loss.remedy is not none {
+      lost.get_or_insert(found.name, []).extend(loss.reasons)
+    }
+  }
+
+  lost
+}
+
 // Whether it shows a reason as lost in a column of this name, in a loss that has a remedy.
 internal spec fn Report.offers_to_give_up(self, name: Str, reason: Reason) -> Bool {
-  any found in @columns {
-    found.name == name
-      and found.loss is some(loss)
-      and loss.remedy is not none
-      and loss.reasons.has(reason)
-  }
+  any found in @columns { found.offers_to_give_up(name, reason) }
+}
+
+spec fn ColumnReport.offers_to_give_up(self, name: Str, reason: Reason) -> Bool {
+  @name == name and @loss is some(loss) and loss.remedy is not none and loss.reasons.has(reason)
 }
 
 // It has a line for each obstacle and each suspect.

@@ -78,7 +78,8 @@ spec fn cells_at(rows: [List<Text>], position: Int) -> [Text] {
   rows.map(row => row.get(position) else "")
 }
 
-// Gives each column the merges that a report offers for its loss. A loss that has no remedy stays.
+// Writes as unspecified the reasons that a report shows as lost, in the columns that it names. A
+// loss that has no remedy changes nothing.
 pub fn Table.accept_remedies(edit self, report: Report) {
   // Whichever table or file the report is from, a column gives up just what it shows as lost.
   claim @columns.size == (old @columns).size and every position, column in @columns {
@@ -87,9 +88,12 @@ pub fn Table.accept_remedies(edit self, report: Report) {
 
   claim identical(@named_codes, old @named_codes)
 
-  remedies = Map.of(report.columns, found => (found.name, found.loss?.remedy))
+  // A remedy's own merges include those of the table that was checked, which may not be this one.
+  lost = report.reasons_to_give_up()
   for edit column in @columns {
-    if remedies.get(column.name) is some(some(remedy)) { column.merges = remedy }
+    if lost.get(column.name) is some(reasons) {
+      column.merges = plan.giving_up(reasons, column.merges)
+    }
   }
 }
 

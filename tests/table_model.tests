@@ -171,6 +171,12 @@ test "a check agrees with the model, and an export succeeds exactly when it find
     modeled.expect_report(cells, report.columns[position])
   }
 
+  // Once its own report is accepted, a table has just the losses that had no remedy.
+  var accepted = copy survey
+  accepted.accept_remedies(report)
+  expect accepted.check(rows).columns.map(found => found.loss)
+    == report.columns.map(found => if found.loss?.remedy is none { found.loss } else { none })
+
   // Few tables have no obstacle, so this exports as many of the rows as it can.
   var kept = List<List<Token>>()
   for row in tokens {
