@@ -3,6 +3,7 @@ import ./convention { Convention }
 import ./lines
 import ./plan { Plan }
 import ./reason { Reason }
+import ./sharing { NamedCodes }
 
 pub data Codebook {
   // There's one for each of the table's columns, in order.
@@ -31,6 +32,30 @@ pub data Warning {
 internal fn Codebook.of(take columns: List<ColumnCodes>, new_codes: [Text]) -> Codebook {
   warnings = Set.of(new_codes).filter_map(code => warning_for(code, columns))
   Codebook { columns, warnings }
+}
+
+// Whether a column's new code for a reason has a warning for each named number that it goes
+// against: the reason's own, if it's a different one, and any that was named only for others.
+internal spec fn warns(
+  warnings: [Warning],
+  named: NamedCodes,
+  code: Str,
+  reason: Reason,
+  column: Str,
+) -> Bool {
+  every other, number in named {
+    goes_against = if other == reason {
+      code != "{number}"
+    } else {
+      code == "{number}" and named.get(reason) != number
+    }
+
+    if goes_against {
+      any warning in warnings {
+        warning.code == code and warning.meanings.get(reason) is some(names) and names.has(column)
+      }
+    }
+  }
 }
 
 fn warning_for(code: Str, columns: [ColumnCodes]) -> Warning? {

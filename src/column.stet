@@ -1,5 +1,5 @@
 // One column of a table, and the checks that don't depend on the other columns.
-import ./codebook { CodeEntry }
+import ./codebook { CodeEntry, Warning }
 import ./convention { Convention, Suspect }
 import ./plan { Loss, Merges, Plan }
 import ./reason { Reason }
@@ -264,6 +264,19 @@ internal spec fn Column.is_listed(self, text: Str, written: Str, entries: [CodeE
   if @source.reason_for(text) is some(reason) {
     (any entry in entries { entry.reason == reason })
       and every entry in entries { entry.reason != reason or entry.code == written }
+  }
+}
+
+// Whether an absence that's written as a new code has the warnings that the named numbers call for.
+internal spec fn Column.is_warned_of(
+  self,
+  text: Str,
+  written: Str,
+  named: NamedCodes,
+  warnings: [Warning],
+) -> Bool {
+  if @source.reason_for(text) is some(reason) and @target.reason_for(written) is none {
+    codebook.warns(warnings, named, written, @merges.get(reason) else reason, @name)
   }
 }
 

@@ -1,7 +1,7 @@
 // Checking and exporting all of a table's columns together.
 part proofs/tables
 
-import ./codebook { Codebook, ColumnCodes }
+import ./codebook { Codebook, ColumnCodes, Warning }
 import ./column { Column }
 import ./plan { Plan }
 import ./report { BadRow, Report }
@@ -106,6 +106,9 @@ pub fn Table.export(self, rows: [List<Text>]) -> Export fails Report {
   claim if succeeds { @is_faithful(rows, result) }
   claim if succeeds { @writes_named_codes(rows, result.rows) }
   claim if succeeds { @lists_its_codes(rows, result.rows, result.codebook.columns) }
+  claim if succeeds {
+    @warns_of_named_codes(rows, result.rows, result.codebook.warnings)
+  }
 
   // Two real values that differ in a column's source never leave as one value. The condition on
   // faithfulness always holds, and is only here to keep the indexes in range.
@@ -191,6 +194,23 @@ pub spec fn Table.lists_its_codes(
     }
 }
 
+// Whether there's a warning for each new code that goes against a named number.
+pub spec fn Table.warns_of_named_codes(
+  self,
+  rows: [List<Text>],
+  written: [List<Text>],
+  warnings: [Warning],
+) -> Bool {
+  opaque
+  written.size == rows.size and every index, row in rows {
+    row.size == @columns.size
+      and written[index].size == row.size
+      and every position, column in @columns {
+        column.is_warned_of(row[position], written[index][position], @named_codes, warnings)
+      }
+  }
+}
+
 fn Table.write(self, rows: [List<Text>], report: Report) -> Export {
   proved require (every row in rows { row.size == @columns.size }) and @is_judged_by(report, rows)
   proved require every found in report.columns {
@@ -201,6 +221,7 @@ fn Table.write(self, rows: [List<Text>], report: Report) -> Export {
   claim @is_faithful(rows, result)
   claim @writes_named_codes(rows, result.rows)
   claim @lists_its_codes(rows, result.rows, result.codebook.columns)
+  claim @warns_of_named_codes(rows, result.rows, result.codebook.warnings)
 
   plans = @plan(report.columns.map(found => found.reason_counts.keys()))
   columns = List.filled_by(@columns.size, position => {

@@ -287,7 +287,42 @@ fn expect_conventions(targets: [Model], exported: Export) {
   }
 }
 
-fn expect_warnings(columns: [Modeled], targets: [Model], exported: Export) {
+// The lines of the warnings about named numbers, from the codes that each target has gained.
+fn naming_warnings(columns: [Modeled], targets: [Model], named: NamedCodes) -> List<Text> {
+  var lines = List<Text>()
+  for reason in reasons {
+    for code in numbers {
+      var names = List<Text>()
+      for position, target in targets {
+        new_codes = target.codes[columns[position].target.codes.size..]
+        if new_codes.has((code, reason)) { names.push(columns[position].column.name) }
+      }
+
+      if names.is_empty() { continue }
+
+      place = names.join(", ")
+      owners = reasons.filter(other => named.get(other) is some(number) and whole(number) == code)
+      if owners.has(reason) { continue }
+
+      if not owners.is_empty() {
+        others = owners.map(other => "{other}").join(" and ")
+        lines.push(
+          "\"{code.bare}\" is written for {reason} in {place}, though it was named for {others}"
+        )
+      }
+
+      if named.get(reason) is some(number) {
+        lines.push(
+          "{reason} is written as \"{code.bare}\" in {place}, though {number} was named for it"
+        )
+      }
+    }
+  }
+
+  lines
+}
+
+fn expect_warnings(columns: [Modeled], targets: [Model], named: NamedCodes, exported: Export) {
   var expected = Map<Text, Map<Reason, List<Text>>>()
   for position, target in targets {
     for (code, reason) in target.codes[columns[position].target.codes.size..] {
@@ -303,8 +338,12 @@ fn expect_warnings(columns: [Modeled], targets: [Model], exported: Export) {
     }
   }
 
-  expect exported.codebook.warnings.size == expected.size
-  expect Map.of(exported.codebook.warnings, warning => (warning.code, warning.meanings)) == expected
+  // The warnings of codes that columns read differently come first.
+  warnings = exported.codebook.warnings
+  expect Map.of(warnings.first_items(expected.size), warning => (warning.code, warning.meanings))
+    == expected
+  expect warnings[expected.size..].map(warning => "{warning}").sorted()
+    == naming_warnings(columns, targets, named).sorted()
 }
 
 // A column in which some reasons occur.
@@ -342,7 +381,7 @@ fn expect_new_codes(drawn: [Occurring], named: NamedCodes) {
 
   targets = expect_sharing(columns, named, exported)
   expect_conventions(targets, exported)
-  expect_warnings(columns, targets, exported)
+  expect_warnings(columns, targets, named, exported)
 }
 
 type Copies = Int where 1 <= it <= 3
