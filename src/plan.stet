@@ -312,7 +312,7 @@ internal fn giving_up(lost: [Reason], merges: Merges) -> Merges {
   }
 
   // Merges don't chain, so one that led to a lost reason has to lead to unspecified too.
-  var remedy = merges
+  var remedy = copy merges
   for reason, into in merges {
     invariant every other: Reason {
       remedy.get(other)
