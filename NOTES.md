@@ -1,9 +1,6 @@
 # Notes
 
 ## Open questions
-- **Should I be told when a column can't take the number that I named?** For now I'm not: it gets
-  another code, which the codebook gives. The alternatives are a warning, which would change the
-  codebook's form, or an obstacle, which would refuse a table that can be written safely.
 - **May I name one number for two reasons?** For now I may, and it doesn't merge them. In a column
   that needs both, the earlier reason gets it. The alternative is to refuse such a table.
 
@@ -27,6 +24,7 @@
 10. Two real values that differ in a column's source never leave a table as one value.
 11. Sharing codes across a table never causes a loss, and nor does naming a number.
 12. The codebook gives the codes that were really written.
+13. Whenever a new code goes against a number that I named, the codebook warns me.
 
 ## Other rules
 - A target's own code may lie inside its valid range, as 99 does among ages from 0 to 120. It's
@@ -97,7 +95,7 @@
   rules out, or that has more than 15 digits. The columns that pass over it share a code among
   themselves, by the usual rules.
 - A named number isn't clear for any other reason, even if its own reason occurs nowhere. A column
-  with no clear number left may still take it, with a warning only if some column reads it otherwise.
+  with no clear number left may still take it, with a warning.
 - A named number is in a column's entries and convention only if that column writes it.
 - Of several numbers that are already single codes for a reason, the one that a column would prefer
   alone is shared, so 9 comes before 99, and 99 before -9.
@@ -108,5 +106,8 @@
 - A column with no clear number left still prefers one that's already a single code for the reason.
 - The codebook has one warning for each new code that columns read differently, which names every
   column that reads it as a reason. Two targets' own codes may disagree without a warning.
+- Warnings about named numbers come after those. Each is for one code and one reason, and names just
+  the columns in which it's that reason's new code. A code that was named for other reasons, and
+  isn't the number that I named for its own, has a warning for each, in that order.
 - In a printed report or codebook, a line break or another control character is written as an
   escape, so that each item stays on one line.

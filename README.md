@@ -123,7 +123,11 @@ it as another reason, and you haven't named it for another.
 
 **The codebook** has `columns`, each with the `convention` that reads the result, and an entry for
 each reason that occurs: its `code`, the reason that it `reads_as`, and its `count` of cells. Its
-`warnings` list each new code that another column reads as a different reason.
+`warnings` are about new codes, and none is an obstacle. Each has the `code`, its `meanings`, which
+are reasons with their columns, and a `cause`:
+- `:read_differently`: another column reads the code as a different reason.
+- `:named_for_others(reasons)`: it's a number that you named only for these other reasons.
+- `:passed_over(number)`: you named this other number for its reason, after merges.
 
 Exporting 500 columns and 10,000 rows takes about 3 seconds.
 
@@ -144,19 +148,22 @@ fn main() {
 
   exported = survey.export([["DK", "3"], ["REF", "REF"], ["4", "REF"]])
   for row in exported.rows { Console.print(row.join(",")) }  // Prints -1,3 and -2,-2 and 4,-2.
+
+  // There are none here. Read any before you stack this file with others.
+  for warning in exported.codebook.warnings { Console.print("warning: {warning}") }
 }
 ```
 
 - Your number is the first choice in each column that needs a new code for the reason, after merges.
   A target that has its own code for the reason still writes that.
-- **A column passes over a number that isn't safe there,** with no warning: one that's too wide, is
-  valid, is already a code, is ruled out by `new_codes` or has more than 15 digits. So -1 is never
-  written in a width of 1. That column gets a code as usual, which can change from file to file, and
-  the codebook gives the one that was written.
-- Other reasons avoid your number even if its reason doesn't occur, unless a column has no clear
-  number left.
+- **A column passes over a number that isn't safe there:** one that's too wide, is valid, is already
+  a code, is ruled out by `new_codes` or has more than 15 digits. So -1 is never written in a width
+  of 1. That column gets a code as usual, which can change from file to file, so the codebook warns
+  you.
+- Other reasons avoid your number even if its reason doesn't occur. A column with no clear number
+  left may still take it, and the codebook warns you.
 - Naming one number for two reasons doesn't merge them. In a column that needs both, the earlier
-  reason gets it. Use `merges` to write them alike.
+  reason gets it, and the later has a warning. Use `merges` to write them alike.
 - Your numbers stay with the table when you accept remedies.
 
 ## What's proved
@@ -215,6 +222,8 @@ declaring, reading and checking, the rules below hold whenever the call doesn't 
 - A number that you named for just one reason is written in every column that needs a new code for
   that reason, after merges, if it's safe there. A column that doesn't need it for that reason may
   still use it for another.
+- A new code has a warning if it isn't the number that you named for its reason, after merges, or if
+  you named it only for other reasons. That gives the code, the reason, the column and what you named.
 - A column's entries in the codebook are for just the reasons that occur in it, and each gives the
   code that its reason's cells were written as.
 - Two real values that differ in a column's source never leave as one value.
@@ -242,7 +251,8 @@ declaring, reading and checking, the rules below hold whenever the call doesn't 
 - That new codes agree across a table, and are clear where they can be. That covers other reasons
   avoiding a named number.
 - Which reason gets a number that's named for two.
-- A codebook's column names, each entry's `reads_as` and `count`, and its warnings.
+- A codebook's column names, and each entry's `reads_as` and `count`.
+- Its warnings of codes that columns read differently, and that it has no needless warnings.
 - That a codebook's conventions have no new code that wasn't written.
 - How a report and a codebook are printed.
 - Which values are suspected, and that a suspect's index is that of its first cell. Suspicion is a

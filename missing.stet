@@ -53,6 +53,7 @@ pub type Codebook = codebook.Codebook
 pub type ColumnCodes = codebook.ColumnCodes
 pub type CodeEntry = codebook.CodeEntry
 pub type Warning = codebook.Warning
+pub type Cause = codebook.Cause
 
 // Lists the reasons that occur in some cells, for a plan that needs no more codes than they do.
 pub fn reasons_in(cells: [Cell]) -> List<Reason> {

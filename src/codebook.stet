@@ -2,7 +2,7 @@
 import ./convention { Convention }
 import ./lines
 import ./plan { Plan }
-import ./reason { Reason }
+import ./reason { Reason, in_order }
 import ./sharing { NamedCodes }
 
 pub data Codebook {
@@ -22,16 +22,109 @@ pub data ColumnCodes {
 // It reads back as another reason only if it was merged into that one.
 pub data CodeEntry { reason: Reason, code: Text, reads_as: Reason, count: Int }
 
-// A new code that another column reads as a different reason.
+// A new code that could be misread, beside another column or another file.
 pub data Warning {
   code: Text,
-  // Each reason that it's read as, with the names of the columns that read it so.
+  // Each reason that it's read as, with the names of the columns that read it so. A warning about a
+  // named number has one reason, with the columns in which it's that reason's new code.
   meanings: Map<Reason, List<Text>>,
+  cause: Cause = :read_differently,
 }
 
-internal fn Codebook.of(take columns: List<ColumnCodes>, new_codes: [Text]) -> Codebook {
-  warnings = Set.of(new_codes).filter_map(code => warning_for(code, columns))
-  Codebook { columns, warnings }
+pub type Cause =
+  | read_differently                // Another column reads it as a different reason.
+  | named_for_others(List<Reason>)  // It's the number that was named for these reasons instead.
+  | passed_over(Int)                // This other number was named for its reason.
+
+// A code that a column writes, and that its target didn't declare. Its reason is after merges.
+internal data NewCode { code: Text, reason: Reason, column: Text }
+
+internal fn Codebook.of(
+  take columns: List<ColumnCodes>,
+  new_codes: [NewCode],
+  named: NamedCodes,
+) -> Codebook {
+  claim identical(result.columns, old columns)
+  claim every new in new_codes {
+    warns(result.warnings, named, new.code, new.reason, new.column)
+  }
+
+  clashes = Set.of(new_codes.map(new => new.code)).filter_map(code => warning_for(code, columns))
+  Codebook { columns, warnings: clashes + naming_warnings(new_codes, named) }
+}
+
+fn naming_warnings(new_codes: [NewCode], named: NamedCodes) -> List<Warning> {
+  claim every new in new_codes { warns(result, named, new.code, new.reason, new.column) }
+
+  owners = owners_by_code(named)
+  groups = new_codes.group_by(new => (new.code, new.reason))
+  var warnings = List<Warning>()
+  for key, group in groups {
+    invariant every done, members in groups {
+      _rest.has(done)
+        or every new in members { warns(warnings, named, new.code, new.reason, new.column) }
+    }
+
+    (code, reason) = key
+    columns = Set.of(group.map(new => new.column)).keys()
+    warnings.append(warnings_against(named, owners.get(code) else [], code, reason, columns))
+  }
+
+  warnings
+}
+
+// The reasons that each number was named for.
+fn owners_by_code(named: NamedCodes) -> Map<Text, List<Reason>> {
+  claim every code: Text {
+    every reason: Reason {
+      (result.get(code) is some(reasons) and reasons.has(reason)) == is_owner(reason, code, named)
+    }
+  }
+
+  var owners = Map<Text, List<Reason>>()
+  for reason, number in named {
+    invariant every code: Text {
+      every done: Reason {
+        (owners.get(code) is some(reasons) and reasons.has(done))
+          == (is_owner(done, code, named) and not _rest.has(done))
+      }
+    }
+
+    owners.get_or_insert("{number}", []).push(reason)
+  }
+
+  owners
+}
+
+spec fn is_owner(reason: Reason, code: Str, named: NamedCodes) -> Bool {
+  named.get(reason) is some(number) and code == "{number}"
+}
+
+// Judges the new code that a reason has in some columns. Its owners are the reasons that it was
+// named for.
+fn warnings_against(
+  named: NamedCodes,
+  owners: [Reason],
+  code: Str,
+  reason: Reason,
+  columns: [Text],
+) -> List<Warning> {
+  proved require every other: Reason { owners.has(other) == is_owner(other, code, named) }
+  claim every column in columns { warns(result, named, code, reason, column) }
+
+  if owners.has(reason) { return [] }
+
+  meanings: Map<Reason, List<Text>> = Map.of_pairs([(reason, columns)])
+  var warnings = List<Warning>()
+  if not owners.is_empty() {
+    warnings.push(Warning { code, meanings, cause: :named_for_others(in_order(owners)) })
+  }
+
+  if named.get(reason) is some(number) {
+    warnings.push(Warning { code, meanings, cause: :passed_over(number) })
+  }
+
+  warnings
 }
 
 // Whether a column's new code for a reason has a warning for each named number that it goes
@@ -52,7 +145,14 @@ internal spec fn warns(
 
     if goes_against {
       any warning in warnings {
-        warning.code == code and warning.meanings.get(reason) is some(names) and names.has(column)
+        warning.code == code
+          and warning.meanings.get(reason) is some(names)
+          and names.has(column)
+          and if other == reason {
+            warning.cause == :passed_over(number)
+          } else {
+            warning.cause is :named_for_others(owners) and owners.has(other)
+          }
       }
     }
   }
@@ -111,7 +211,19 @@ CodeEntry is Shown {
 
 Warning is Shown {
   fn text(self) -> Text {
-    meanings = @meanings.map((reason, names) => "{reason} in {names.join(", ")}")
-    "\"{@code}\" means {meanings.join(" and ")}"
+    meanings = @meanings.map((reason, names) => "{reason} in {names.join(", ")}").join(" and ")
+    match @cause {
+      :read_differently => "\"{@code}\" means {meanings}"
+      :named_for_others(owners) => {
+        others = owners.map(owner => "{owner}").join(" and ")
+        "\"{@code}\" is written for {meanings}, though it was named for {others}"
+      }
+      :passed_over(number) => {
+        written = @meanings.map(
+          (reason, names) => "{reason} is written as \"{@code}\" in {names.join(", ")}"
+        )
+        "{written.join(" and ")}, though {number} was named for it"
+      }
+    }
   }
 }

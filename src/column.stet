@@ -1,5 +1,5 @@
 // One column of a table, and the checks that don't depend on the other columns.
-import ./codebook { CodeEntry, Warning }
+import ./codebook { CodeEntry, NewCode, Warning }
 import ./convention { Convention, Suspect }
 import ./plan { Loss, Merges, Plan }
 import ./reason { Reason }
@@ -209,6 +209,25 @@ internal fn Column.plan(self, reasons: [Reason], choice: Choice) -> Plan {
 
   numbers = choice.values().map(number => Int(number))
   Plan.with_numbers(@target, reasons, @merges, choice.keys(), numbers)
+}
+
+internal fn Column.new_codes(self, planned: Plan) -> List<NewCode> {
+  claim @is_covered_by(result, planned)
+
+  planned.codes.filter_map((reason, code) => if @target.reason_for(code) is none {
+    NewCode { code, reason: @merges.get(reason) else reason, column: @name }
+  } else {
+    none
+  })
+}
+
+// Whether a list has each of a plan's codes that the target didn't declare.
+internal spec fn Column.is_covered_by(self, new_codes: [NewCode], planned: Plan) -> Bool {
+  every reason, code in planned.codes {
+    @target.reason_for(code) is not none or any new in new_codes {
+      new.code == code and new.reason == (@merges.get(reason) else reason) and new.column == @name
+    }
+  }
 }
 
 // The named number that a reason has to be written as, after merges, if there is one.

@@ -1,7 +1,7 @@
 // Checking and exporting all of a table's columns together.
 part proofs/tables
 
-import ./codebook { Codebook, ColumnCodes, Warning }
+import ./codebook { Codebook, ColumnCodes, NewCode, Warning }
 import ./column { Column }
 import ./plan { Plan }
 import ./report { BadRow, Report }
@@ -243,7 +243,13 @@ fn Table.write(self, rows: [List<Text>], report: Report) -> Export {
     @lists_what_it_writes(rows, written, plans, report, columns)
   }
 
-  Export { rows: written, codebook: Codebook.of(columns, @new_codes(plans)) }
+  new_codes = @new_codes(plans)
+  codebook = Codebook.of(columns, new_codes, @named_codes)
+  prove @warns_of_named_codes(rows, written, codebook.warnings) by {
+    @warns_of_what_it_writes(rows, written, plans, new_codes, codebook.warnings)
+  }
+
+  Export { rows: written, codebook }
 }
 
 // Plans each column for the reasons that occur in it.
@@ -299,14 +305,15 @@ fn Table.write_row(self, row: [Text], plans: [Plan]) -> List<Text> {
 }
 
 // Lists the codes that the plans write, and that their own targets didn't declare.
-fn Table.new_codes(self, plans: [Plan]) -> List<Text> {
+fn Table.new_codes(self, plans: [Plan]) -> List<NewCode> {
   proved require plans.size == @columns.size
+  claim every position, column in @columns { column.is_covered_by(result, plans[position]) }
 
-  var codes = List<Text>()
+  var codes = List<NewCode>()
   for position, column in @columns {
-    for _, code in plans[position].codes {
-      if column.target.reason_for(code) is none { codes.push(code) }
-    }
+    invariant every done in 0..position { @columns[done].is_covered_by(codes, plans[done]) }
+
+    codes.append(column.new_codes(plans[position]))
   }
 
   codes

@@ -9,6 +9,20 @@ test "a new code that another column reads differently has one warning" {
   expect "{codebook.warnings[0]}" == `"9" means unknown in a and refused in b`
 }
 
+test "a warning about a named number has the code, its reason, its columns and what was named" {
+  survey = Table.new([column("a", 0, 8, 1), column("b", 0, 8, 1)], named_codes: Map.of_pairs([
+    (:unknown, 9),
+    (:refused, -2),
+  ]))
+
+  expect survey.export([["REF", "REF"]]).codebook.warnings
+      .map(warning => (warning.code, warning.meanings, warning.cause))
+    == [
+      ("9", Map.of_pairs([(:refused, ["a", "b"])]), :named_for_others([:unknown])),
+      ("9", Map.of_pairs([(:refused, ["a", "b"])]), :passed_over(-2)),
+    ]
+}
+
 test "a range that no cell uses still reads a new code" {
   var target = Convention.numbers("1", "5")
   target.declare_range(:refused, low: "6")

@@ -63,3 +63,20 @@ proof fn Table.lists_what_it_writes(
 
   claim @lists_its_codes(rows, written, listed)
 }
+
+proof fn Table.warns_of_what_it_writes(
+  self,
+  rows: [List<Text>],
+  written: [List<Text>],
+  plans: [Plan],
+  new_codes: [NewCode],
+  warnings: [Warning],
+) {
+  require @follows(plans, rows, written)
+  require every position, column in @columns { column.is_covered_by(new_codes, plans[position]) }
+  require every new in new_codes {
+    codebook.warns(warnings, @named_codes, new.code, new.reason, new.column)
+  }
+
+  claim @warns_of_named_codes(rows, written, warnings)
+}
