@@ -136,7 +136,7 @@ test "chosen codes avoid the target's own" {
 test "chosen codes avoid categories, however they're padded" {
   expect codes_for(Convention.categories(["M", "F"], width: 1)) == ["9", "8", "7"]
   expect codes_for(Convention.categories(["01", "09"], width: 2)) == ["99", "98", "97"]
-  expect codes_for(Convention.categories(["0", "1", "2", "9"], width: 1)) == ["3", "4", "5"]
+  expect codes_for(Convention.categories(["0", "1", "2", "9"], width: 1)) == ["8", "7", "6"]
 }
 
 test "a chosen code is short enough for a float to hold" {

@@ -14,7 +14,7 @@ test "a negative series comes next" {
 }
 
 test "a tight field gives up every number that it has" {
-  expect choose(span(0, 9), [span(1, 3), span(5, 8)], [], 5) == [9, 0, 4]
+  expect choose(span(0, 9), [span(1, 3), span(5, 8)], [], 5) == [9, 4, 0]
   expect choose(span(0, 9), [span(0, 9)], [], 1) == []
 }
 
