@@ -70,3 +70,34 @@ test "the best of some numbers is the one that would be chosen if no others were
   expect space.best_of(numbers.map(n => CodeNumber(n))).map(n => Int(n))
     == space.without(others.map(n => span(n, n))).choose(1).first()
 }
+
+// The free numbers in the order that they're preferred, by trying every one.
+fn model_choice(space: Space, count: Count) -> List<Int> {
+  free = List.filled_by(241, index => index - 120).filter(number => space.has(number))
+  above = free.filter(number => number > 0 and space.valid.all(valid => number > valid.high))
+  below = free.filter(number => number < 0 and space.valid.all(valid => number < valid.low))
+  for numbers in [above.reversed(), below] {
+    for digits in 1..=3 {
+      series = numbers.filter(number => "{number.abs()}".size == digits)
+      if series.size >= count { return series[..count] }
+    }
+  }
+
+  var order = above.reversed() + free.filter(number => number < 0)
+  for (low, high) in [(1, 9), (10, 99), (100, 999), (0, 0)] {
+    order += free.filter(number => low <= number <= high and not above.has(number)).reversed()
+  }
+
+  order.first_items(count)
+}
+
+test "numbers are chosen in the model's order, with 0 last" (
+  drawn: DrawnSpace,
+  valid: (Wide, Wide),
+  count: Count,
+) {
+  var space = drawn.space()
+  space.valid.push(span(min(valid.0, valid.1), max(valid.0, valid.1)))
+  if each(false, true) { space.room.low = 0 }
+  expect space.choose(count) == model_choice(space, count)
+}

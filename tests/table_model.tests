@@ -16,13 +16,14 @@ type Narrow = Int where 1 <= it <= 2
 
 // Columns compete for the numbers that they'd take first, so most that are drawn are near those.
 type Step = Int where 0 <= it <= 4
-type Near = below_nine(Step) | below_ninety_nine(Step) | above_minus_nine(Step)
+type Near = below_nine(Step) | below_ninety_nine(Step) | above_minus_nine(Step) | above_zero(Step)
 
 fn Near.number(self) -> Int {
   match self {
     :below_nine(step) => 9 - step
     :below_ninety_nine(step) => 99 - step
     :above_minus_nine(step) => step - 9
+    :above_zero(step) => step
   }
 }
 
@@ -30,7 +31,12 @@ fn named_codes(drawn: [(Pick, Near)]) -> NamedCodes {
   Map.of(drawn, ((pick, near)) => (reasons[pick], near.number()))
 }
 
-type DrawnValues = up_to(Near) | categories(List<(Near, Spelling)>) | free_text
+type DrawnValues =
+  | up_to(Near)
+  | between(Near, Near)
+  | categories(List<(Near, Spelling)>)
+  | free_text
+
 type DrawnCode = single(Near, Pick) | respelled(Near, Spelling, Pick) | range(Near, Step, Pick)
 
 data DrawnColumn {
@@ -60,6 +66,10 @@ fn DrawnColumn.modeled(self, name: Str) -> Modeled {
   values: Values = match @values {
     :up_to(end) =>
       :numbers(Ends { low: min(end.number(), 0) * 10, high: max(end.number(), 1) * 10 })
+    :between(a, b) => {
+      (low, high) = (min(a.number(), b.number()), max(a.number(), b.number()))
+      :numbers(Ends { low: low * 10, high: high * 10 })
+    }
     :categories(names) => :categories(names.map(((near, how)) => spelled(near.number() * 10, how)))
     :free_text => :free_text
   }
@@ -256,14 +266,18 @@ fn expect_sharing(columns: [Modeled], named: NamedCodes, exported: Export) -> Li
       number => targets.all(target => (target.reason_for(number) else reason) == reason)
         and named.all((other, its_number) => other == reason or whole(its_number) != number)
     )
+
+    // Unless a target declares 0 for the reason, it's never shared, and is a column's last choice.
+    is_zero_declared = columns.any(modeled => modeled.target.single_reason(whole(0)) == reason)
+    preferred = clear.filter(number => number != whole(0) or is_zero_declared)
     common =
-      clear.filter(number => given.all(((position, _)) => targets[position].is_spare(number)))
+      preferred.filter(number => given.all(((position, _)) => targets[position].is_spare(number)))
     for (position, code) in given {
       expect targets[position].is_spare(code)
       expect common.is_empty() or code == given[0].1
 
       open = if common.is_empty() {
-        clear.filter(number => targets[position].is_spare(number))
+        preferred.filter(number => targets[position].is_spare(number))
       } else {
         common
       }
@@ -272,6 +286,15 @@ fn expect_sharing(columns: [Modeled], named: NamedCodes, exported: Export) -> Li
         open.filter(number => targets.any(target => target.single_reason(number) == reason))
       expect open.is_empty() or open.has(code)
       expect familiar.is_empty() or familiar.has(code)
+      if open.is_empty() {
+        spare = numbers.filter(number => targets[position].is_spare(number))
+        if clear.has(whole(0)) and spare.has(whole(0)) {
+          expect code == whole(0)
+        } else if code == whole(0) {
+          expect is_zero_declared or spare.size == 1
+        }
+      }
+
       targets[position].codes.push((code, reason))
     }
   }
@@ -361,6 +384,44 @@ test "new codes follow the rules for sharing, and never cause a loss" (drawn: Li
 
 test "so they do when some numbers are named" (drawn: List<Occurring>, named: List<(Pick, Near)>) {
   expect_new_codes(drawn, named_codes(named))
+}
+
+type Digit = Int where 0 <= it <= 9
+
+// A column whose codes are single digits, where other drawn ones seldom come down to 0.
+data Tight {
+  low: Step,
+  high: Step,
+  code: (Digit, Pick)?,
+  first: Pick,
+  others: (Pick?, Pick?, Pick?),
+}
+
+fn digit(number: Digit) -> Near {
+  if number <= 4 { :above_zero(number) } else { :below_nine(9 - number) }
+}
+
+fn Tight.occurring(self) -> Occurring {
+  column = DrawnColumn {
+    source_holds_numbers: true,
+    values: :between(:above_zero(@low), :below_nine(@high)),
+    width: 1,
+    new_codes: none,
+    codes: (@code.map(((number, pick)) => DrawnCode.single(digit(number), pick)), none),
+    merge: none,
+  }
+
+  Occurring { column, first: @first, others: @others }
+}
+
+test "and when the columns have only a few digits to spare" (
+  drawn: List<Tight>,
+  named: (Pick, Digit)?,
+) {
+  expect_new_codes(
+    drawn.map(tight => tight.occurring()),
+    if named is some((pick, number)) { named_codes([(pick, digit(number))]) } else { Map() },
+  )
 }
 
 fn expect_new_codes(drawn: [Occurring], named: NamedCodes) {
