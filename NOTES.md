@@ -1,6 +1,10 @@
 # Notes
 
 ## Open questions
+- **Does a declared 0 come before another number that's a code for the same reason?** The ticket
+  puts 0 last, but says that a declared 0 is preferred as it was. So for now it keeps its place: of
+  0 and 7, a weight from 30 to 250 takes 0, and a rating from 1 to 5 takes 7. The alternative is to
+  put 0 last among those too.
 - **May I name one number for two reasons?** For now I may, and it doesn't merge them. In a column
   that needs both, the earlier reason gets it. The alternative is to refuse such a table.
 
@@ -35,6 +39,9 @@
 - A chosen code has at most 15 digits, even in a wider field, because statistics programs hold
   numbers as floats and could merge longer ones. Single declared codes, a range's ends and real
   values have no such limit.
+- If no series above or below the valid range is long enough, new codes are the numbers above it,
+  from the highest, then the negative ones, from the lowest, then 9 down to 1, 99 down to 10 and so
+  on, and last of all 0.
 - A blank or a fraction is never chosen as a code. It's written only if the target declares it.
 - If a reason has several codes, the first that was declared is written. If it has only a range, a
   whole number of at most 15 digits is chosen from that range, outside the valid range where there
@@ -98,7 +105,10 @@
   with no clear number left may still take it, with a warning.
 - A named number is in a column's entries and convention only if that column writes it.
 - Of several numbers that are already single codes for a reason, the one that a column would prefer
-  alone is shared, so 9 comes before 99, and 99 before -9.
+  alone is shared, so 9 comes before 99, and 99 before -9. But a declared 0 comes before a positive
+  number that isn't above the valid range.
+- A 0 counts as declared only if it's a single code, and not if it just lies in a range of codes. One
+  that a column was given as a new code is never preferred by the others, even as a last resort.
 - A fresh number comes from a series that's long enough for all of the column's new codes, named
   ones included, as it does for a single column. Numbers that aren't clear are left out, except for
   the column's own new codes. Columns that get the same number use a series that's long enough for

@@ -52,7 +52,7 @@ written as declared. A spreadsheet would merge them into one code, and no loss i
 - **The target's own codes.** A reason gets its first single code, or else a whole number from one
   of its ranges, or else a range's end, such as 9.99 for 9.97 to 9.99.
 - **New codes.** A reason that has none of those gets a whole number that fits the width and lies
-  outside the valid range: 999, 998, 997, or else -9, -8, -7, or else any that's left.
+  outside the valid range: 999, 998, 997, or else -9, -8, -7, or else any that's left, with 0 last.
   `new_codes: :unsigned` rules out negative ones, and `:forbidden` rules out all. No code is chosen
   for free text, or for numbers with no range, since any might be real.
 - **The codebook.** `plan.codes` gives the code that each reason is written as, and
@@ -119,6 +119,9 @@ it as another reason, and you haven't named it for another.
 - If a clear number is safe in every column that needs one, they all get the same. Otherwise each
   gets a clear number that's safe there.
 - A number that's already some column's single code for the reason comes before a fresh one.
+- A 0 looks like a real value, so a column takes it only if no other number is safe and clear. Where
+  only 0 could be shared, each column gets its own code. A 0 that you named for the reason, or that a
+  target declares for it, is still preferred.
 - A column with no clear number left takes any that's safe there, so sharing never causes a loss.
 
 **The codebook** has `columns`, each with the `convention` that reads the result, and an entry for
@@ -243,7 +246,7 @@ declaring, reading and checking, the rules below hold whenever the call doesn't 
 - The details of a refusal.
 - That a loss names the last reasons, and no more than it has to, and that a plan with its remedy
   succeeds.
-- Which codes are preferred, and how a range's end is spelled.
+- Which codes are preferred, including that 0 comes last, and how a range's end is spelled.
 - That a number or an end is written if it fits only in its plain form, with or without the zero
   before its point.
 - What a table's report lists, beyond whether there's an obstacle, and that accepting its own report

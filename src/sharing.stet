@@ -113,19 +113,23 @@ fn settle(
 
   demands =
     columns.filter_map(column => if column.waits_for(reason) { column.demand() } else { none })
-  common = Demand.joint(demands).pick(clear)
+
+  // A 0 looks like a real value, so no column takes one for another's sake unless it's declared.
+  var common = Demand.joint(demands).pick(clear)
+  if common == 0 and not clear.familiar.has(0) { common = none }
+
   for position, edit column in columns {
     if not column.waits_for(reason) { continue }
 
     number = if (common else column.demand().pick(clear)) is some(found) {
-      clear.familiar.add(found)
+      clear.follow(found)
       found
     } else {
       proof column.has_a_number_left(reason)
       column.demand().pick(last_resort) else panic("a column with no loss has a number left")
     }
 
-    last_resort.familiar.add(number)
+    last_resort.follow(number)
     column.choice[reason] = number
   }
 }
@@ -196,6 +200,11 @@ data Preference {
   // The codes that the targets declare for other reasons, and those chosen or named for them.
   declared: List<Span> = [],
   chosen: Set<CodeNumber> = Set(),
+}
+
+// Prefers a number that a column has just been given, unless it's 0.
+fn Preference.follow(edit self, number: CodeNumber) {
+  if number != 0 { @familiar.add(number) }
 }
 
 spec fn Preference.avoids_nothing(self) -> Bool { @declared.is_empty() and @chosen.is_empty() }

@@ -139,9 +139,17 @@ pub fn choose(room: Span, valid: [Span], reserved: [Span], count: Size) -> List<
     if series.size == count { return series }
   }
 
-  // No series is long enough, so any number will do.
-  high_codes = highest_free(above, taken, count)
-  high_codes + lowest_free(room, taken + [above], count - high_codes.size)
+  // No series is long enough, so any number will do. After the high and the negative ones come 9
+  // down to 1, 99 down to 10 and so on, and last of all 0, which looks most like a real value.
+  var codes = highest_free(above, taken, count)
+  codes += lowest_free(Span { ..room, high: -1 }.within(room), taken, count - codes.size)
+
+  rest = Span { low: 1, high: max(highest_valid, 0) }.within(room)
+  for digits in 1..=max_digits {
+    codes += highest_free(with_digits(digits).within(rest), taken, count - codes.size)
+  }
+
+  codes + lowest_free(Span.only(0).within(room), taken, count - codes.size)
 }
 
 // The positive numbers that have exactly this many digits.
@@ -195,7 +203,8 @@ pub fn Space.common(spaces: [Space]) -> Space {
   }
 }
 
-// Returns the number that `choose` would take first, if these were the only free ones.
+// Returns the number that `choose` would take first, if these were the only free ones. But a 0 is
+// only offered if it was declared, so here it comes straight after the negative numbers.
 pub fn Space.best_of(self, numbers: [CodeNumber]) -> CodeNumber? {
   claim if result is some(best) { @has(best) and numbers.has(best) }
 
@@ -206,8 +215,10 @@ pub fn Space.best_of(self, numbers: [CodeNumber]) -> CodeNumber? {
       (0, "{number}".size, -number)
     } else if number < min(lowest_valid, 0) {
       (1, "{number}".size, number)
-    } else {
+    } else if number <= 0 {
       (2, 0, number)
+    } else {
+      (3, "{number}".size, -number)
     }
   })
 }

@@ -67,8 +67,16 @@ test "the best of some numbers is the one that would be chosen if no others were
 ) {
   others = List.filled_by(241, index => index - 120).filter(n => not numbers.any(mine => mine == n))
   space = drawn.space()
+  first = space.without(others.map(n => span(n, n))).choose(1).first()
+
+  // Among these, a 0 was declared, and comes before a positive number that isn't above the range.
+  yields_to_zero = numbers.has(0)
+    and space.has(0)
+    and first is some(number)
+    and number > 0
+    and space.valid.any(valid => number <= valid.high)
   expect space.best_of(numbers.map(n => CodeNumber(n))).map(n => Int(n))
-    == space.without(others.map(n => span(n, n))).choose(1).first()
+    == if yields_to_zero { some(0) } else { first }
 }
 
 // The free numbers in the order that they're preferred, by trying every one.
