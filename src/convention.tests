@@ -218,6 +218,39 @@ test "a code is known in another case in any alphabet" {
   expect field.suspects([each("NÃO SEI", "Отказ")]).map(suspect => suspect.clue) == [:like_a_code]
 }
 
+test "a German or Turkish code is suspected in capitals, and stays a real value" {
+  field = Convention.free_text(codes: [
+    ("weiß nicht", :unknown),
+    ("bilmiyorum", :unknown),
+    ("yanıt yok", :refused),
+  ])
+
+  capitals: List<Text> = ["WEISS NICHT", "BİLMİYORUM", "YANIT YOK"]
+  expect field.suspects(["Bäcker", "weiß nicht"] + capitals).map(found => (found.value, found.clue))
+    == capitals.map(text => (text, Clue.like_a_code))
+  expect field.read_all(capitals) == capitals.map(text => Cell.value(text))
+}
+
+test "so is one that was declared in capitals" {
+  field = Convention.free_text(codes: [
+    ("WEISS NICHT", :unknown),
+    ("BİLMİYORUM", :unknown),
+    ("YANIT YOK", :refused),
+  ])
+
+  expect field.suspects([each("weiß nicht", "bilmiyorum", "yanıt yok")]).map(found => found.clue)
+    == [:like_a_code]
+}
+
+test "a placeholder is suspected in Turkish capitals too" {
+  expect Convention.free_text().suspects(["MİSSİNG"]).map(found => found.clue) == [:placeholder]
+}
+
+test "other accents tell a word from a code" {
+  field = Convention.free_text(codes: [("não sei", :unknown), ("boş", :refused), ("sí", :refused)])
+  expect flagged(field, ["NAO SEI", "BOS", "SI", "Sİ", "SÌ"]) == []
+}
+
 test "a listed category is never suspected" {
   expect flagged(Convention.categories(["NA", "99", "ZA"]), ["NA", "99", "N/A", "ZW"]) == ["N/A"]
 }
