@@ -251,6 +251,56 @@ test "other accents tell a word from a code" {
   expect flagged(field, ["NAO SEI", "BOS", "SI", "Sİ", "SÌ"]) == []
 }
 
+fn is_like_code(text: Str, code: Str) -> Bool {
+  Convention.free_text(codes: [(code, :unknown)])
+    .suspects([text])
+    .any(found => found.clue == :like_a_code)
+}
+
+// Unicode has no letter with a case beyond its first two planes.
+test "a code with any letter at all is suspected in capitals and in small letters" {
+  for point in 0..0x20000 {
+    code = "x{Char.of(u32(point)) else continue}"
+    for other in [unicode.upper(code), unicode.lower(code)] {
+      if other[1..] != code[1..] {
+        expect is_like_code(other, code) and is_like_code(code, other)
+      }
+    }
+  }
+}
+
+// Letters that are easily confused, and what each counts as.
+table Letter        | text: Str | counts_as: Str {
+  small_s           | "s"       | "s"
+  capital_s         | "S"       | "s"
+  small_sharp_s     | "ß"       | "ss"
+  capital_sharp_s   | "ẞ"       | "ss"
+  small_cedilla_s   | "ş"       | "ş"
+  capital_cedilla_s | "Ş"       | "ş"
+  small_i           | "i"       | "i"
+  capital_i         | "I"       | "i"
+  dotless_i         | "ı"       | "i"
+  dotted_i          | "İ"       | "i"
+  small_acute_i     | "í"       | "í"
+  capital_acute_i   | "Í"       | "í"
+}
+
+test "a word is like a code exactly when its letters count as the code's" {
+  var words = List<(Text, Text)>()
+  for first in Letter.all {
+    words.push((first.text, first.counts_as))
+    for second in Letter.all {
+      words.push((first.text + second.text, first.counts_as + second.counts_as))
+    }
+  }
+
+  for (code, code_counts_as) in words {
+    for (text, counts_as) in words {
+      expect is_like_code(text, code) == (text != code and counts_as == code_counts_as)
+    }
+  }
+}
+
 test "a listed category is never suspected" {
   expect flagged(Convention.categories(["NA", "99", "ZA"]), ["NA", "99", "N/A", "ZW"]) == ["N/A"]
 }
