@@ -76,7 +76,9 @@
 - A small code such as 9, 77, 9.999, the negative of one, or -1 is suspected only outside the valid
   range, or, where that end is open, beyond the column's ordinary numbers. Zero and other negative
   numbers are suspected where the field has no such values.
-- A word that differs from a declared code only in its case is suspected, in any alphabet.
+- A word that differs from a declared code only in its case is suspected, in any alphabet. That
+  includes a letter whose capital is several letters, such as the ligature ﬁ, and an i with a
+  combining dot counts as İ. Common placeholders are compared in the same way.
 
 ## Other rules for a table
 - Names are compared exactly, so q1 and Q1 are two columns.

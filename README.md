@@ -42,6 +42,10 @@ fn main() {
 A reason is `:unknown`, `:refused`, `:not_applicable`, `:other("your own")`, or `:unspecified` for
 an absence that doesn't say why. Spaces around a cell are ignored, and case matters.
 
+A word that differs from a code only in its case is suspected. For suspicion alone, ß counts as ss,
+and i, ı, I and İ as one letter. Other accents still tell words apart, so `NAO SEI` isn't suspected
+when the code is `não sei`.
+
 **A warning.** A field of text may have both `9` and `09` as codes, for two reasons, and they're
 written as declared. A spreadsheet would merge them into one code, and no loss is reported.
 

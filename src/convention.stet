@@ -1,7 +1,6 @@
 // What one field's cells mean: which real values it can hold, and which codes stand for absence.
 part choosing, suspects, proofs/choosing
 
-import unicode
 import ./number { Number, Range, ascii_takes_one_byte }
 import ./reason { Cell, Reason }
 import ./shapes { Clue }

@@ -1,3 +1,5 @@
+import unicode
+
 fn ages() -> Convention {
   Convention.numbers("0", "120", codes: [
     ("999", :unknown),

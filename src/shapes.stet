@@ -29,9 +29,27 @@ const placeholder_dates: List<Text> = [
   "12319999", "31129999", "99999999",
 ]
 
-// Judges a cell that isn't a number.
-pub fn word_clue(text: Str) -> Clue? {
-  word = unicode.trim(text).lower_ascii()
+// Returns a text that's the same for words that differ only in case. German capitals have SS for ß,
+// and Turkish ones have İ for i and I for ı, so those four count as one letter.
+pub fn caseless(text: Str) -> Text {
+  if text.is_ascii() { return text.lower_ascii() }
+
+  // Folding makes İ an i with a combining dot. Few cells have either, and looking first saves a
+  // copy.
+  var folded = unicode.fold_full(text)
+  for other_i in ["i\u{307}", "ı"] {
+    if folded.contains(other_i) { folded = folded.replace(other_i, "i") }
+  }
+
+  folded
+}
+
+// Judges a cell that isn't a number, in a field that has these codes, which are caseless.
+pub fn word_clue(text: Str, codes: Set<Text> = Set()) -> Clue? {
+  folded = caseless(text)
+  if codes.has(folded) { return :like_a_code }
+
+  word = unicode.trim(folded)
   if word.is_empty() { return :blank }
   if placeholders.has(word) or is_punctuation(word) or is_dot_letter(word) { return :placeholder }
   if is_placeholder_date(word) { :placeholder_date } else { none }

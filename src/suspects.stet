@@ -31,6 +31,7 @@ pub fn Convention.suspects(self, column: [Text]) -> List<Suspect> {
     }
   }
 
+  caseless_codes = Set.of(@codes().map(code => shapes.caseless(code.text.trim())))
   var found = Map<Meaning, Suspect>(), ordinary: Range? = none
   for index, text in column {
     invariant every meaning, suspect in found {
@@ -52,7 +53,7 @@ pub fn Convention.suspects(self, column: [Text]) -> List<Suspect> {
     meaning = @values.meaning(text)
     if edit found.get(meaning) is some(suspect) {
       suspect.count += 1
-    } else if @clue(text.trim()) is some(clue) {
+    } else if @clue(text.trim(), caseless_codes) is some(clue) {
       found[meaning] = Suspect { value: text, clue, first_index: index, count: 1 }
     } else if Number.parse(text.trim()) is some(number) {
       ordinary = widened(ordinary, number)
@@ -69,11 +70,11 @@ spec fn Convention.occurrences(self, value: Str, column: [Text]) -> Int {
 }
 
 // Judges one cell by itself.
-fn Convention.clue(self, text: Str) -> Clue? {
+fn Convention.clue(self, text: Str, caseless_codes: Set<Text>) -> Clue? {
   // The user has vouched for each category.
   if @values is :categories(_) and @is_valid(text) { return none }
 
-  number = Number.parse(text) else return @word_clue(text)
+  number = Number.parse(text) else return @word_clue(text, caseless_codes)
   if shapes.number_clue(text, number) is some(clue) { return clue }
   if shapes.is_common_code(text, number) or @is_ruled_out_sign(number) {
     :stray_number
@@ -82,12 +83,8 @@ fn Convention.clue(self, text: Str) -> Clue? {
   }
 }
 
-fn Convention.word_clue(self, text: Str) -> Clue? {
-  if @declared.any((_, code) => unicode.equals_no_case(code.text.trim(), text)) {
-    return :like_a_code
-  }
-
-  if shapes.word_clue(text) is some(clue) { return clue }
+fn Convention.word_clue(self, text: Str, caseless_codes: Set<Text>) -> Clue? {
+  if shapes.word_clue(text, caseless_codes) is some(clue) { return clue }
   if @values is :numbers(_) { :not_a_number } else { none }
 }
 
