@@ -136,7 +136,8 @@ are reasons with their columns, and a `cause`:
 - `:named_for_others(reasons)`: it's a number that you named only for these other reasons.
 - `:passed_over(number)`: you named this other number for its reason, after merges.
 
-Exporting 500 columns and 10,000 rows takes about 3 seconds.
+Exporting 500 columns and 10,000 rows takes about 3 seconds. So does exporting a few rows to 40
+columns that each have 240,000 numeric categories.
 
 ### Naming a number for a reason
 New codes depend on which reasons occur, so refused can be 8 one month and 9 the next. To keep a

@@ -178,7 +178,9 @@ internal fn Convention.code_space(self) -> Space {
   room = match @new_codes {
     :allowed => @room()
     :unsigned => Span { ..@room(), low: 0 }
-    :forbidden => return Space { room: Span { low: 1, high: 0 }, valid: [], reserved: [] }
+    :forbidden => {
+      return Space { room: Span { low: 1, high: 0 }, valid: Frozen.of([]), reserved: [] }
+    }
   }
 
   valid = @valid_spans()
@@ -196,7 +198,7 @@ internal fn Convention.code_space(self) -> Space {
       == (covers(valid, number) or covers(singles, number) or covers(ranges, number))
   }
 
-  Space { room, valid, reserved: singles + ranges }
+  Space { room, valid: Frozen.of(valid), reserved: singles + ranges }
 }
 
 // The whole numbers that are read as single codes. In a field of text, the code 09 isn't one.

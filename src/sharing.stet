@@ -11,7 +11,7 @@ pub type NamedCodes = Map<Reason, Int>
 
 // Gives each target a number for each of the reasons that it needs one for.
 pub fn choose_codes(
-  targets: [Convention],
+  targets: [read Convention],
   needs: [List<Reason>],
   named: NamedCodes,
 ) -> List<Choice> {
@@ -92,7 +92,7 @@ pub spec fn number_due(reason: Reason, named: NamedCodes, target: Convention) ->
 fn is_clear(
   number: CodeNumber,
   reason: Reason,
-  targets: [Convention],
+  targets: [read Convention],
   chosen: Set<CodeNumber>,
 ) -> Bool {
   not chosen.has(number)

@@ -52,7 +52,7 @@ pub fn lowest_free(room: Span, taken: [Span], count: Size) -> List<Int> {
   }
 
   // In this order, one pass gets past a whole run of spans.
-  rising = taken.sorted_by(span => span.low)
+  rising = touching(room, taken).sorted_by(span => span.low)
 
   var found = List<Int>(), next: Int = room.low
   while found.size < count and next <= room.high {
@@ -71,6 +71,16 @@ pub fn lowest_free(room: Span, taken: [Span], count: Size) -> List<Int> {
   }
 
   found
+}
+
+// Leaves out the spans that have no number in the room, since sorting a long list of them is slow.
+fn touching(room: Span, spans: [Span]) -> List<Span> {
+  claim every number in room.low..=room.high {
+    result.any(span => span.has(number)) == spans.any(span => span.has(number))
+  }
+
+  if room.high < room.low { return [] }
+  spans.filter(span => span.low <= room.high and room.low <= span.high)
 }
 
 spec fn is_free(number: Int, room: Span, taken: [Span]) -> Bool {
@@ -104,7 +114,8 @@ pub fn highest_free(room: Span, taken: [Span], count: Size) -> List<Int> {
     }
   }
 
-  lowest_free(room.mirrored(), taken.map(span => span.mirrored()), count).map(number => -number)
+  lowest_free(room.mirrored(), touching(room, taken).map(span => span.mirrored()), count)
+    .map(number => -number)
 }
 
 // Chooses count numbers in the room that are neither valid nor reserved, or all that there are. It
@@ -139,24 +150,48 @@ pub fn choose(room: Span, valid: [Span], reserved: [Span], count: Size) -> List<
     if series.size == count { return series }
   }
 
-  // No series is long enough, so any number will do. After the high and the negative ones come 9
-  // down to 1, 99 down to 10 and so on, and last of all 0, which looks most like a real value.
-  var codes = highest_free(above, taken, count)
-  codes += lowest_free(Span { ..room, high: -1 }.within(room), taken, count - codes.size)
-
+  // No series is long enough, so any number will do. The last is 0, which looks most like a value.
+  negative = Span { ..room, high: -1 }.within(room)
   rest = Span { low: 1, high: max(highest_valid, 0) }.within(room)
-  for digits in 1..=max_digits {
-    codes += highest_free(with_digits(digits).within(rest), taken, count - codes.size)
+  var codes = highest_free(above, taken, count)
+  codes += lowest_free(negative, taken, count - codes.size)
+  codes += shortest_free(rest, taken, count - codes.size)
+  codes + lowest_free(Span.only(0).within(room), taken, count - codes.size)
+}
+
+// Returns up to count free numbers, from 9 down to 1, then from 99 down to 10, and so on.
+fn shortest_free(room: Span, taken: [Span], count: Size) -> List<Int> {
+  claim result.size <= count and every number in result { is_free(number, room, taken) }
+  claim result.all_distinct(number => number)
+  claim if result.size < count {
+    every number in 1..beyond_codes {
+      if is_free(number, room, taken) { result.has(number) }
+    }
   }
 
-  codes + lowest_free(Span.only(0).within(room), taken, count - codes.size)
+  var found = List<Int>()
+  for done in 0..max_digits {
+    invariant found.size <= count and found.all_distinct(number => number)
+    invariant every number in found { is_free(number, room, taken) and number <= nines(done) }
+    invariant if found.size < count {
+      every number in 1..=nines(done) {
+        if is_free(number, room, taken) { found.has(number) }
+      }
+    }
+
+    if found.size == count { break }
+    found += highest_free(with_digits(done + 1).within(room), taken, count - found.size)
+  }
+
+  found
 }
 
 // The positive numbers that have exactly this many digits.
 fn with_digits(digits: Int) -> Span { Span { low: nines(digits - 1) + 1, high: nines(digits) } }
 
-// The numbers in a room that are neither valid nor reserved.
-pub data Space { room: Span, valid: List<Span>, reserved: List<Span> }
+// The numbers in a room that are neither valid nor reserved. A long list of categories has a valid
+// span for each, so copies of a Space share those.
+pub data Space { room: Span, valid: Frozen<List<Span>>, reserved: List<Span> }
   where -beyond_codes < room.low and room.high < beyond_codes
 
 pub fn Space.has(self, number: Int) -> Bool {
@@ -194,13 +229,32 @@ pub fn Space.common(spaces: [Space]) -> Space {
   }
 
   var room = Span { low: 1 - beyond_codes, high: beyond_codes - 1 }
-  for space in spaces { room = room.within(space.room) }
+  for index, space in spaces {
+    invariant every done in spaces[..index] {
+      done.room.low <= room.low and room.high <= done.room.high
+    }
+
+    room = room.within(space.room)
+  }
 
   Space {
     room,
-    valid: spaces.flat_map(space => space.valid),
+    valid: Frozen.of(spaces.flat_map(space => space.valid_for(room))),
     reserved: spaces.flat_map(space => space.reserved),
   }
+}
+
+// The valid spans that matter in a room: those that reach into it, and the outermost, which decide
+// where a series may start.
+fn Space.valid_for(self, room: Span) -> List<Span> {
+  claim every number in room.low..=room.high {
+    result.any(span => span.has(number)) == @valid.any(span => span.has(number))
+  }
+
+  var spans = touching(room, @valid)
+  if @valid.min_by(span => span.low) is some(lowest) { spans.push(lowest) }
+  if @valid.max_by(span => span.high) is some(highest) { spans.push(highest) }
+  spans
 }
 
 // Returns the number that `choose` would take first, if these were the only free ones. But a 0 is

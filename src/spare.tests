@@ -48,7 +48,7 @@ data DrawnSpace { room: (Wide, Wide), valid: List<(Small, Small)>, reserved: Lis
 fn DrawnSpace.space(self) -> Space {
   Space {
     room: span(-@room.0.abs(), @room.1.abs()),
-    valid: @valid.map(((a, b)) => span(a, b)),
+    valid: Frozen.of(@valid.map(((a, b)) => span(a, b))),
     reserved: @reserved.map(n => span(n, n)),
   }
 }
@@ -59,6 +59,16 @@ test "a common space has just the numbers that every space has" (drawn: List<Dra
   for number in -121..=121 {
     expect common.has(number) == spaces.all(space => space.has(number))
   }
+}
+
+test "a common space prefers the numbers that it would with every valid span" (
+  drawn: List<DrawnSpace>,
+  count: Count,
+) {
+  spaces = drawn.map(one => one.space())
+  common = Space.common(spaces)
+  whole = Space { ..common, valid: Frozen.of(spaces.flat_map(space => copy space.valid[..])) }
+  expect common.choose(count) == whole.choose(count)
 }
 
 test "the best of some numbers is the one that would be chosen if no others were free" (
@@ -105,7 +115,7 @@ test "numbers are chosen in the model's order, with 0 last" (
   count: Count,
 ) {
   var space = drawn.space()
-  space.valid.push(span(min(valid.0, valid.1), max(valid.0, valid.1)))
+  space.valid.edit_value(spans => spans.push(span(min(valid.0, valid.1), max(valid.0, valid.1))))
   if each(false, true) { space.room.low = 0 }
   expect space.choose(count) == model_choice(space, count)
 }

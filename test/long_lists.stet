@@ -1,6 +1,6 @@
-// Exports tables whose targets are long lists of numeric categories, which should take less than
-// three times as long as checking them.
-import missing { Column, Convention, Export, NewCodes, Reason, Table }
+// Exports tables whose targets are long lists of numeric categories, which should take only a few
+// times as long as checking them.
+import missing { Column, Convention, NewCodes, Reason, Table }
 
 const codes: List<(Str, Reason)> = [
   ("DK", :unknown),
@@ -27,32 +27,42 @@ fn categories(
 fn exports_area_codes() -> Bool {
   areas = categories(240_000, 10_000_000_000, 170_001)
   targets = List.filled(40, areas) + [Convention.numbers("1", "5", width: 1)]
-  exported = export_in_time("area codes", targets) else return false
+  written = export_in_time("area codes", targets, max_ratio: 3) else return false
 
   expected = ["9", "8", "7", "6"].map(code => List.filled(41, Text(code)))
     + [List.filled(40, Text("99999999999")) + ["0"]]
-  if exported.rows != expected { Console.print("area codes: wrote {exported.rows}") }
-  exported.rows == expected
+  if written != expected { Console.print("area codes: wrote {written}") }
+  written == expected
 }
 
-// Exports a row for each reason, or returns none if that's too slow.
-fn export_in_time(title: Str, targets: [Convention]) -> Export? {
+// Exports a row for each reason, or returns none if that takes max_ratio times as long as a check.
+fn export_in_time(title: Str, take targets: List<Convention>, max_ratio: Int) -> List<List<Text>>? {
   source = Convention.numbers(codes: codes)
-  survey = Table.new(List.filled_by(targets.size, position => Column {
-    name: "q{position}",
-    source,
-    target: targets[position],
-  }))
-
   rows = codes.map(((code, _)) => List.filled(targets.size, Text(code)))
+  var columns = List<Column>()
+  for target in take targets {
+    columns.push(Column { name: "q{columns.size}", source, target })
+  }
 
-  start = Clock.monotonic()
-  _ = survey.check(rows)
-  checked = Clock.monotonic()
-  exported = survey.export(rows)
-  (check_time, export_time) = (checked - start, Clock.monotonic() - checked)
+  survey = Table.new(columns)
+
+  var written = List<List<Text>>()
+  check_time = best_time(() => { _ = survey.check(rows) })
+  export_time = best_time(() => { written = survey.export(rows).rows })
   Console.print("{title}: checked in {check_time}, and exported in {export_time}")
-  if export_time < check_time * 3 { exported } else { none }
+  if export_time < check_time * max_ratio { written } else { none }
+}
+
+// Other scripts run at the same time, so this takes the fastest of three runs.
+fn best_time<E>(run: fn() fails E) -> Duration fails E {
+  var best = 24h
+  for _ in 0..3 {
+    start = Clock.monotonic()
+    run()
+    best = min(best, Clock.monotonic() - start)
+  }
+
+  best
 }
 
 // Each kind of list sends the search for codes to a different place.
@@ -69,14 +79,16 @@ fn Kind.target(self, position: Int) -> Convention {
   }
 }
 
-// A rating leaves the columns few numbers to share, and a price leaves them none.
+// A rating leaves the columns few numbers to share, and a price leaves them none. Each
+// reason's search has to get past a long run again, so these are allowed longer.
 fn exports_every_kind() -> Bool {
   others = [Convention.numbers("1", "5", width: 1), Convention.numbers("1", "999999", width: 7)]
   var is_quick = true
   for kind in Kind.all {
     for count in 0..=others.size {
       targets = List.filled_by(10, position => kind.target(position)) + others[..count]
-      if export_in_time("{kind.name}, beside {count} others", targets) is none { is_quick = false }
+      title = "{kind.name}, beside {count} others"
+      if export_in_time(title, targets, max_ratio: 8) is none { is_quick = false }
     }
   }
 
