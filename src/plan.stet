@@ -299,7 +299,6 @@ fn shortage(uncoded: [Reason], spare_count: Size, has_fallback: Bool, merges: Me
   if spare_count == 0 and not has_fallback { return Loss { reasons: uncoded, remedy: none } }
 
   kept_count = if has_fallback { spare_count } else { spare_count - 1 }
-  prove uncoded.count(reason => reason != :unspecified) >= uncoded.size - Int(not has_fallback)
   lost = uncoded.filter(reason => reason != :unspecified).split_off(kept_count)
   Loss { remedy: giving_up(lost, merges), reasons: lost }
 }

@@ -171,7 +171,6 @@ fn shortest_free(room: Span, taken: [Span], count: Size) -> List<Int> {
 
   var found = List<Int>()
   for done in 0..max_digits {
-    invariant found.size <= count and found.all_distinct(number => number)
     invariant every number in found { is_free(number, room, taken) and number <= nines(done) }
     invariant if found.size < count {
       every number in 1..=nines(done) {

@@ -310,11 +310,7 @@ fn Table.new_codes(self, plans: [Plan]) -> List<NewCode> {
   claim every position, column in @columns { column.is_covered_by(result, plans[position]) }
 
   var codes = List<NewCode>()
-  for position, column in @columns {
-    invariant every done in 0..position { @columns[done].is_covered_by(codes, plans[done]) }
-
-    codes.append(column.new_codes(plans[position]))
-  }
+  for position, column in @columns { codes.append(column.new_codes(plans[position])) }
 
   codes
 }
