@@ -1,10 +1,10 @@
 # Notes
 
 ## Open questions
-- **Does a declared 0 come before another number that's a code for the same reason?** The ticket
-  puts 0 last, but says that a declared 0 is preferred as it was. So for now it keeps its place: of
-  0 and 7, a weight from 30 to 250 takes 0, and a rating from 1 to 5 takes 7. The alternative is to
-  put 0 last among those too.
+- **Does a declared 0 come before another number that's a code for the same reason?** For now it
+  does, unless the other is negative or above the valid range. If both 0 and 7 are declared for
+  unknown, a weight from 30 to 250 takes 0, and a rating from 1 to 5 takes 7. The alternative is to
+  put 0 last among those too, as it is among fresh numbers.
 - **May I name one number for two reasons?** For now I may, and it doesn't merge them. In a column
   that needs both, the earlier reason gets it. The alternative is to refuse such a table.
 
@@ -109,8 +109,8 @@
 - Of several numbers that are already single codes for a reason, the one that a column would prefer
   alone is shared, so 9 comes before 99, and 99 before -9. But a declared 0 comes before a positive
   number that isn't above the valid range.
-- A 0 counts as declared only if it's a single code, and not if it just lies in a range of codes. One
-  that a column was given as a new code is never preferred by the others, even as a last resort.
+- A 0 counts as declared only if it's a single code, and not if it just lies in a range of codes. A
+  0 that a column was given as a new code is never preferred by the others, even as a last resort.
 - A fresh number comes from a series that's long enough for all of the column's new codes, named
   ones included, as it does for a single column. Numbers that aren't clear are left out, except for
   the column's own new codes. Columns that get the same number use a series that's long enough for

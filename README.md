@@ -124,8 +124,8 @@ it as another reason, and you haven't named it for another.
   gets a clear number that's safe there.
 - A number that's already some column's single code for the reason comes before a fresh one.
 - A 0 looks like a real value, so a column takes it only if no other number is safe and clear. Where
-  only 0 could be shared, each column gets its own code. A 0 that you named for the reason, or that a
-  target declares for it, is still preferred.
+  only 0 could be shared, each column gets its own code. A 0 that you named for the reason, or that
+  a target declares for it, is still preferred.
 - A column with no clear number left takes any that's safe there, so sharing never causes a loss.
 
 **The codebook** has `columns`, each with the `convention` that reads the result, and an entry for
@@ -231,14 +231,15 @@ declaring, reading and checking, the rules below hold whenever the call doesn't 
   that reason, after merges, if it's safe there. A column that doesn't need it for that reason may
   still use it for another.
 - A new code has a warning if it isn't the number that you named for its reason, after merges, or if
-  you named it only for other reasons. That gives the code, the reason, the column and what you named.
+  you named it only for other reasons. The warning gives the code, the reason, the column and what
+  you named.
 - A column's entries in the codebook are for just the reasons that occur in it, and each gives the
   code that its reason's cells were written as.
 - Two real values that differ in a column's source never leave as one value.
 - Accepting any report makes unspecified just what a column would have written as a reason that the
-  report shows as lost there, with a remedy. The other reasons, the rest of each column and the named
-  numbers stay as they were. So two reasons are written alike only if the column's own merges say
-  so, or each was shown as lost or was unspecified already.
+  report shows as lost there, with a remedy. The other reasons, the rest of each column and the
+  named numbers stay as they were. So two reasons are written alike only if the column's own merges
+  say so, or each was shown as lost or was unspecified already.
 
 **Where the proofs stop**
 - They're about how this package reads what's written. A spreadsheet may still merge two values, or
