@@ -46,23 +46,21 @@ fn export_in_time(title: Str, take targets: List<Convention>, max_ratio: Int) ->
 
   survey = Table.new(columns)
 
-  var written = List<List<Text>>()
-  check_time = best_time(() => { _ = survey.check(rows) })
-  export_time = best_time(() => { written = survey.export(rows).rows })
-  Console.print("{title}: checked in {check_time}, and exported in {export_time}")
-  if export_time < check_time * max_ratio { written } else { none }
-}
-
-// Other scripts run at the same time, so this takes the fastest of three runs.
-fn best_time<E>(run: fn() fails E) -> Duration fails E {
-  var best = 24h
+  // Other scripts run at the same time, so a slow export is timed again, and the best times count.
+  var check_time = 24h, export_time = 24h
   for _ in 0..3 {
     start = Clock.monotonic()
-    run()
-    best = min(best, Clock.monotonic() - start)
+    _ = survey.check(rows)
+    checked = Clock.monotonic()
+    written = survey.export(rows).rows
+    export_time = min(export_time, Clock.monotonic() - checked)
+    check_time = min(check_time, checked - start)
+
+    Console.print("{title}: checked in {check_time}, and exported in {export_time}")
+    if export_time < check_time * max_ratio { return written }
   }
 
-  best
+  none
 }
 
 // Each kind of list sends the search for codes to a different place.
