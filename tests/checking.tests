@@ -2,7 +2,7 @@ import missing {
   BadRow, BadValue, Collision, Column, Convention, Loss, Merges, Problem, Refusal, RepeatedName,
   Suspect, Table,
 }
-import ./survey { age_and_rating, column, column_to, messy_rows, region }
+import ./helpers { age_and_rating, column, column_to, messy_rows, region }
 
 test "a repeated name is refused" {
   (q1, q2) = (column("q1", 1, 5, 1), column("q2", 1, 5, 1))

@@ -1,5 +1,5 @@
 import missing { Column, Convention, Table, Warning }
-import ./survey { column, column_to }
+import ./helpers { column, column_to, naming, warnings }
 
 test "a new code that another column reads differently has one warning" {
   codebook =
@@ -10,11 +10,7 @@ test "a new code that another column reads differently has one warning" {
 }
 
 test "a warning about a named number has the code, its reason, its columns and what was named" {
-  survey = Table.new([column("a", 0, 8, 1), column("b", 0, 8, 1)], named_codes: Map.of_pairs([
-    (:unknown, 9),
-    (:refused, -2),
-  ]))
-
+  survey = naming([column("a", 0, 8, 1), column("b", 0, 8, 1)], [(:unknown, 9), (:refused, -2)])
   expect survey.export([["REF", "REF"]]).codebook.warnings
       .map(warning => (warning.code, warning.meanings, warning.cause))
     == [
@@ -26,10 +22,8 @@ test "a warning about a named number has the code, its reason, its columns and w
 test "a range that no cell uses still reads a new code" {
   var target = Convention.numbers("1", "5")
   target.declare_range(:refused, low: "6")
-  codebook =
-    Table.new([column_to("a", target), column("b", 0, 8, 1)]).export([["1", "DK"]]).codebook
-  expect codebook.warnings.map(warning => "{warning}")
-    == [`"9" means refused in a and unknown in b`]
+  exported = Table.new([column_to("a", target), column("b", 0, 8, 1)]).export([["1", "DK"]])
+  expect warnings(exported) == [`"9" means refused in a and unknown in b`]
 }
 
 test "two targets' own codes may disagree without a warning" {

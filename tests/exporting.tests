@@ -1,5 +1,5 @@
 import missing { Convention, Report, Table }
-import ./survey { age_and_rating, column, column_to, entry, messy_rows, region }
+import ./helpers { age_and_rating, column, column_to, entry, messy_rows, region }
 
 test "a table with no rows is exported with no rows and no codes" {
   exported = Table.new([column("q1", 1, 5, 1), column("q2", 1, 5, 1)]).export([])

@@ -1,13 +1,5 @@
-import missing { Column, Convention, Export, Reason, Table }
-import ./survey { column, column_to, entry }
-
-fn naming(columns: [Column], numbers: [(Reason, Int)]) -> Table {
-  Table.new(columns, named_codes: Map.of_pairs(numbers))
-}
-
-fn warnings(exported: Export) -> List<Text> {
-  exported.codebook.warnings.map(warning => "{warning}")
-}
+import missing { Column, Convention, Reason }
+import ./helpers { column, column_to, entry, naming, warnings }
 
 test "a named number is written in each column that needs a code for its reason" {
   columns = [column("q1", 1, 5, 2), column("q2", 1, 5, 2)]

@@ -1,5 +1,5 @@
 import missing { Column, Merges, Table }
-import ./survey { column }
+import ./helpers { column }
 
 // A table whose one column has room for two codes.
 fn tight(merges: Merges = Map()) -> Table { Table.new([Column { ..column("q", 0, 7, 1), merges }]) }

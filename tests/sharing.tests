@@ -1,10 +1,5 @@
 import missing { Column, Convention, Table }
-import ./survey { column, column_to, entry }
-
-// Returns what some rows are written as.
-fn written(columns: [Column], rows: [List<Text>]) -> List<List<Text>> {
-  Table.new(columns).export(rows).rows
-}
+import ./helpers { column, column_to, entry, written }
 
 test "two ratings get the same code for a reason" {
   survey = Table.new([column("q1", 1, 5, 1), column("q2", 1, 5, 1)])

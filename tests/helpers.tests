@@ -1,5 +1,5 @@
-// The columns that the tests of tables are made from.
-import missing { CodeEntry, Column, Convention, Reason, Table, Width }
+// What the tests of tables share: columns and tables to try, and ways to read an export.
+import missing { CodeEntry, Column, Convention, Export, Reason, Table, Width }
 
 pub const survey_codes: List<(Str, Reason)> = [
   ("DK", :unknown),
@@ -39,6 +39,21 @@ pub const messy_rows: List<List<Text>> = [
 
 pub fn region(source: Convention, target: Convention) -> Table {
   Table.new([Column { name: "region", source, target }])
+}
+
+// A table in which these numbers are named.
+pub fn naming(columns: [Column], numbers: [(Reason, Int)]) -> Table {
+  Table.new(columns, named_codes: Map.of_pairs(numbers))
+}
+
+// Returns what some rows are written as.
+pub fn written(columns: [Column], rows: [List<Text>]) -> List<List<Text>> {
+  Table.new(columns).export(rows).rows
+}
+
+// Returns the lines that an export's warnings print as.
+pub fn warnings(exported: Export) -> List<Text> {
+  exported.codebook.warnings.map(warning => "{warning}")
 }
 
 pub fn entry(reason: Reason, code: Str, count: Int, reads_as: Reason? = none) -> CodeEntry {
