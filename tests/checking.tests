@@ -1,8 +1,8 @@
+// Declaring a table, and what its check reports.
 import missing {
-  BadRow, BadValue, Collision, Column, Convention, Loss, Merges, Problem, Refusal, RepeatedName,
-  Suspect, Table,
+  BadRow, BadValue, Collision, Convention, Loss, Problem, Refusal, RepeatedName, Suspect, Table,
 }
-import ./helpers { age_and_rating, column, column_to, messy_rows, region }
+import ./helpers { age_and_rating, column, column_to, messy_rows, rating_remedy, region }
 
 test "a repeated name is refused" {
   (q1, q2) = (column("q1", 1, 5, 1), column("q2", 1, 5, 1))
@@ -35,43 +35,9 @@ test "a suspect's index counts the bad rows, but its count doesn't" {
     == [Suspect { value: "99", clue: :nines, first_index: 2, count: 1 }]
 }
 
-const rating_remedy: Merges =
-  Map.of_pairs([(:refused, :unspecified), (:not_applicable, :unspecified)])
-
-test "a column's loss is an obstacle until its remedy is accepted" {
-  var survey = age_and_rating()
-  rows: List<List<Text>> = [["REF", "DK"], ["50", "REF"], ["NA", "NA"]]
-  report = survey.check(rows)
-  expect report.obstacle_count() == 1
-  expect report.columns[1].loss
-    == Loss { reasons: [:refused, :not_applicable], remedy: rating_remedy }
-
-  survey.accept_remedies(report)
-  expect survey.columns.map(column => column.merges) == [Map(), rating_remedy]
-  expect survey.check(rows).obstacle_count() == 0
-}
-
 test "a reason that's only declared, or only in a bad row, causes no loss" {
   report = age_and_rating().check([["1", "DK"], ["2", "REF"], ["3", "NA", ""]])
   expect report.columns.all(found => found.loss is none)
-}
-
-test "all remedies are accepted at once, with the merges that were declared" {
-  merges: Merges = Map.of_pairs([(:refused, :unknown)])
-  var survey = Table.new([
-    column("a", 0, 7, 1),
-    Column { ..column("b", 0, 8, 1), merges },
-    Column { ..column("c", 0, 7, 1), merges },
-    Column { ..column_to("no_remedy", Convention.free_text()), merges },
-  ])
-
-  rows = ["DK", "REF", "NA"].map(code => List.filled(4, Text(code)))
-  expect survey.check(rows).obstacle_count() == 3
-
-  survey.accept_remedies(survey.check(rows))
-  expect survey.columns[2].merges == merges and survey.columns[3].merges == merges
-  expect survey.check(rows).columns.map(found => found.loss)
-    == [none, none, none, Loss { reasons: [:unknown, :not_applicable], remedy: none }]
 }
 
 fn refusal(value: Str, problem: Problem, first_index: Size, count: Size = 1) -> BadValue {

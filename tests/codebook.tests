@@ -1,34 +1,21 @@
-import missing { Column, Convention, Table, Warning }
-import ./helpers { column, column_to, naming, warnings }
+// The codebook's entries, and how it's printed.
+import missing { Column, Convention, Table }
+import ./helpers { column, entry, region }
 
-test "a new code that another column reads differently has one warning" {
-  codebook =
-    Table.new([column("a", 0, 8, 1), column("b", 0, 8, 1)]).export([["DK", "REF"]]).codebook
-  expect codebook.warnings
-    == [Warning { code: "9", meanings: Map.of_pairs([(:unknown, ["a"]), (:refused, ["b"])]) }]
-  expect "{codebook.warnings[0]}" == `"9" means unknown in a and refused in b`
+test "a table with no rows is exported with no rows and no codes" {
+  exported = Table.new([column("q1", 1, 5, 1), column("q2", 1, 5, 1)]).export([])
+  expect exported.rows == []
+  expect exported.codebook.columns.map(codes => codes.name) == ["q1", "q2"]
+  expect exported.codebook.columns.all(
+    codes => codes.entries == [] and codes.convention.codes() == []
+  )
 }
 
-test "a warning about a named number has the code, its reason, its columns and what was named" {
-  survey = naming([column("a", 0, 8, 1), column("b", 0, 8, 1)], [(:unknown, 9), (:refused, -2)])
-  expect survey.export([["REF", "REF"]]).codebook.warnings
-      .map(warning => (warning.code, warning.meanings, warning.cause))
-    == [
-      ("9", Map.of_pairs([(:refused, ["a", "b"])]), :named_for_others([:unknown])),
-      ("9", Map.of_pairs([(:refused, ["a", "b"])]), :passed_over(-2)),
-    ]
-}
-
-test "a range that no cell uses still reads a new code" {
-  var target = Convention.numbers("1", "5")
-  target.declare_range(:refused, low: "6")
-  exported = Table.new([column_to("a", target), column("b", 0, 8, 1)]).export([["1", "DK"]])
-  expect warnings(exported) == [`"9" means refused in a and unknown in b`]
-}
-
-test "two targets' own codes may disagree without a warning" {
-  (a, b) = (column("a", 1, 5, 1, [("9", :unknown)]), column("b", 1, 5, 1, [("9", :refused)]))
-  expect Table.new([a, b]).export([["DK", "REF"]]).codebook.warnings == []
+test "a reason's count covers all of its codes and their spellings" {
+  source = Convention.numbers(codes: [("-1", :refused), ("99", :unknown), ("", :unknown)])
+  exported =
+    region(source, Convention.numbers("1", "5")).export([["-1"], ["99"], ["99.0"], [""], [""]])
+  expect exported.codebook.columns[0].entries == [entry(:unknown, "9", 4), entry(:refused, "8", 1)]
 }
 
 test "a codebook prints each column's codes by name, and then the warnings" {

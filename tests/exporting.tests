@@ -1,14 +1,6 @@
+// When a table is exported, and what its cells are written as.
 import missing { Convention, Report, Table }
-import ./helpers { age_and_rating, column, column_to, entry, messy_rows, region }
-
-test "a table with no rows is exported with no rows and no codes" {
-  exported = Table.new([column("q1", 1, 5, 1), column("q2", 1, 5, 1)]).export([])
-  expect exported.rows == []
-  expect exported.codebook.columns.map(codes => codes.name) == ["q1", "q2"]
-  expect exported.codebook.columns.all(
-    codes => codes.entries == [] and codes.convention.codes() == []
-  )
-}
+import ./helpers { age_and_rating, column, column_to, messy_rows, region }
 
 test "a table with no columns keeps its empty rows" {
   expect Table.new([]).export([[], []]).rows == [[], []]
@@ -25,32 +17,6 @@ test "one obstacle of any kind stops an export" {
   expect region(Convention.free_text(), Convention.numbers()).export([["01"], ["1"]]) fails Report {
     ..,
   }
-}
-
-test "once the remedies are accepted, the codebook says what each reason reads back as" {
-  var survey = age_and_rating()
-  rows: List<List<Text>> = [["REF", "DK"], ["50", "REF"], ["NA", "NA"]]
-  survey.accept_remedies(survey.check(rows))
-
-  exported = survey.export(rows)
-  expect exported.rows == [["-9", "9"], ["50", "8"], ["-8", "8"]]
-  expect exported.codebook.columns.map(codes => codes.entries) == [
-    [entry(:refused, "-9", 1), entry(:not_applicable, "-8", 1)],
-    [
-      entry(:unknown, "9", 1),
-      entry(:refused, "8", 1, reads_as: :unspecified),
-      entry(:not_applicable, "8", 1, reads_as: :unspecified),
-    ],
-  ]
-
-  expect exported.codebook.columns[1].convention.read("8") == :absent(:unspecified)
-}
-
-test "a reason's count covers all of its codes and their spellings" {
-  source = Convention.numbers(codes: [("-1", :refused), ("99", :unknown), ("", :unknown)])
-  exported =
-    region(source, Convention.numbers("1", "5")).export([["-1"], ["99"], ["99.0"], [""], [""]])
-  expect exported.codebook.columns[0].entries == [entry(:unknown, "9", 4), entry(:refused, "8", 1)]
 }
 
 test "real values and a target's own codes are written as they are in a single column" {

@@ -1,5 +1,5 @@
 // What the tests of tables share: columns and tables to try, and ways to read an export.
-import missing { CodeEntry, Column, Convention, Export, Reason, Table, Width }
+import missing { CodeEntry, Column, Convention, Export, Merges, Reason, Table, Width }
 
 pub const survey_codes: List<(Str, Reason)> = [
   ("DK", :unknown),
@@ -36,6 +36,10 @@ pub const messy_rows: List<List<Text>> = [
   ["104", "NA"],
   ["7.25", "12"],
 ]
+
+// The remedy for that table's rating, if it has unknown, refused and not applicable.
+pub const rating_remedy: Merges =
+  Map.of_pairs([(:refused, :unspecified), (:not_applicable, :unspecified)])
 
 pub fn region(source: Convention, target: Convention) -> Table {
   Table.new([Column { name: "region", source, target }])

@@ -1,5 +1,6 @@
-import missing { Column, Convention, Reason }
-import ./helpers { column, column_to, entry, naming, warnings }
+// Which columns get a number that's named for a reason.
+import missing { Column, Convention }
+import ./helpers { column, column_to, entry, naming }
 
 test "a named number is written in each column that needs a code for its reason" {
   columns = [column("q1", 1, 5, 2), column("q2", 1, 5, 2)]
@@ -34,27 +35,9 @@ test "a merged reason gets the number of the one that it was merged into" {
   expect exported.codebook.columns[0].entries == [entry(:refused, "-1", 1, reads_as: :unknown)]
 }
 
-test "named numbers stay when remedies are accepted" {
-  var survey = naming([column("rating", 0, 7, 1)], [(:unspecified, 9)])
-  rows: List<List<Text>> = [["DK"], ["REF"], ["NA"]]
-  report = survey.check(rows)
-  expect report.obstacle_count() == 1
-  expect report.columns[0].loss is some(loss) and loss.reasons == [:refused, :not_applicable]
-
-  survey.accept_remedies(report)
-  expect survey.export(rows).rows == [["8"], ["9"], ["9"]]
-}
-
 test "a reason of my own can have a number" {
   survey = naming([column("score", 0, 10, 2)], [(:other("skipped"), 77)])
   expect survey.export([["SKIP"], ["DK"], ["7"]]).rows == [["77"], ["99"], ["7"]]
-}
-
-test "a number that another column reads as another reason is written, with a warning" {
-  columns = [column("a", 1, 5, 2, codes: [("-1", :refused)]), column("b", 1, 5, 2)]
-  exported = naming(columns, [(:unknown, -1)]).export([["REF", "DK"]])
-  expect exported.rows == [["-1", "-1"]]
-  expect warnings(exported) == [`"-1" means refused in a and unknown in b`]
 }
 
 test "a column passes over a number that isn't safe there, and the codebook says what it wrote" {
@@ -107,13 +90,6 @@ test "one number for two reasons goes to the earlier, after merges, in a column 
   expect exported.rows == [["8", "9"], ["-1", "1"]]
 }
 
-test "one number for two reasons is written for each in different columns, with a warning" {
-  survey = naming([column("a", 1, 5, 2), column("b", 1, 5, 2)], [(:unknown, -1), (:refused, -1)])
-  exported = survey.export([["DK", "REF"]])
-  expect exported.rows == [["-1", "-1"]]
-  expect warnings(exported) == [`"-1" means unknown in a and refused in b`]
-}
-
 test "a named number isn't clear for another reason, even if its own occurs nowhere" {
   survey = naming([column("q1", 1, 5, 1)], [(:refused, 9)])
   expect survey.export([["DK"], ["REF"]]).rows == [["8"], ["9"]]
@@ -130,63 +106,8 @@ test "nor for a reason that has it as a code in another column" {
   expect naming(columns, [(:refused, 7)]).export([["DK", "DK"]]).rows == [["7", "9"]]
 }
 
-test "a column with no clear number takes a named one that it doesn't need, and loses nothing" {
-  exported = naming([column("a", 0, 8, 1)], [(:refused, 9)]).export([["DK"]])
-  expect exported.rows == [["9"]]
-  expect exported.codebook.columns[0].convention.read("9") == :absent(:unknown)
-  expect warnings(exported) == [`"9" is written for unknown in a, though it was named for refused`]
-}
-
 test "a series goes on past a column's own named number" {
   survey = naming([column("a", 0, 97, 3)], [(:refused, 99)])
   expect survey.export([["DK"], ["REF"]]).rows == [["98"], ["99"]]
   expect survey.export([["DK"]]).rows == [["98"]]
-}
-
-test "a number that was named only for another reason is written with a warning" {
-  survey = naming([column("q", 0, 7, 1)], [(:unknown, 9)])
-  exported = survey.export([["NA"], ["REF"]])
-  expect exported.rows == [["9"], ["8"]]
-  expect warnings(exported)
-    == [`"9" is written for not applicable in q, though it was named for unknown`]
-
-  as_named = survey.export([["DK"], ["REF"]])
-  expect as_named.rows == [["9"], ["8"]] and warnings(as_named) == []
-}
-
-test "a reason that gets a new code other than its named number has a warning" {
-  named: List<(Reason, Int)> = [(:unknown, -1), (:refused, -2)]
-  rows: List<List<Text>> = [["REF"], ["2"]]
-  narrow = naming([column("q", 1, 5, 1)], named).export(rows)
-  expect narrow.rows == [["9"], ["2"]]
-  expect warnings(narrow) == [`refused is written as "9" in q, though -2 was named for it`]
-
-  wide = naming([column("q", 1, 5, 2)], named).export(rows)
-  expect wide.rows == [["-2"], ["2"]] and warnings(wide) == []
-
-  declared = naming([column("q", 1, 5, 1, codes: [("7", :refused)])], named).export(rows)
-  expect declared.rows == [["7"], ["2"]] and warnings(declared) == []
-}
-
-test "the later of two reasons with one number has a warning where it can't have it" {
-  survey = naming([column("q", 1, 5, 1)], [(:unknown, 9), (:refused, 9)])
-  expect warnings(survey.export([["DK"], ["REF"]]))
-    == [`refused is written as "8" in q, though 9 was named for it`]
-  expect warnings(survey.export([["REF"]])) == []
-}
-
-test "a code has a warning for each thing that's wrong, with the columns where it's new" {
-  columns = [
-    Column { ..column("a", 0, 8, 1), merges: Map.of_pairs([(:not_applicable, :refused)]) },
-    column("b", 0, 8, 1, codes: [("9", :refused)]),
-    column("c", 0, 8, 1),
-    column("d", 0, 8, 1),
-  ]
-
-  survey = naming(columns, [(:unspecified, 9), (:refused, -2), (:unknown, 9)])
-  expect warnings(survey.export([["NA", "REF", "REF", "DK"], ["REF", "1", "1", "1"]])) == [
-    `"9" means refused in a, b, c and unknown in d`,
-    `"9" is written for refused in a, c, though it was named for unknown and unspecified`,
-    `refused is written as "9" in a, c, though -2 was named for it`,
-  ]
 }

@@ -1,8 +1,70 @@
-import missing { Column, Merges, Table }
-import ./helpers { column }
+// Accepting the remedies that a report offers.
+import missing { Column, Convention, Loss, Merges, Table }
+import ./helpers { age_and_rating, column, column_to, entry, naming, rating_remedy }
 
 // A table whose one column has room for two codes.
 fn tight(merges: Merges = Map()) -> Table { Table.new([Column { ..column("q", 0, 7, 1), merges }]) }
+
+test "a column's loss is an obstacle until its remedy is accepted" {
+  var survey = age_and_rating()
+  rows: List<List<Text>> = [["REF", "DK"], ["50", "REF"], ["NA", "NA"]]
+  report = survey.check(rows)
+  expect report.obstacle_count() == 1
+  expect report.columns[1].loss
+    == Loss { reasons: [:refused, :not_applicable], remedy: rating_remedy }
+
+  survey.accept_remedies(report)
+  expect survey.columns.map(column => column.merges) == [Map(), rating_remedy]
+  expect survey.check(rows).obstacle_count() == 0
+}
+
+test "all remedies are accepted at once, with the merges that were declared" {
+  merges: Merges = Map.of_pairs([(:refused, :unknown)])
+  var survey = Table.new([
+    column("a", 0, 7, 1),
+    Column { ..column("b", 0, 8, 1), merges },
+    Column { ..column("c", 0, 7, 1), merges },
+    Column { ..column_to("no_remedy", Convention.free_text()), merges },
+  ])
+
+  rows = ["DK", "REF", "NA"].map(code => List.filled(4, Text(code)))
+  expect survey.check(rows).obstacle_count() == 3
+
+  survey.accept_remedies(survey.check(rows))
+  expect survey.columns[2].merges == merges and survey.columns[3].merges == merges
+  expect survey.check(rows).columns.map(found => found.loss)
+    == [none, none, none, Loss { reasons: [:unknown, :not_applicable], remedy: none }]
+}
+
+test "once the remedies are accepted, the codebook says what each reason reads back as" {
+  var survey = age_and_rating()
+  rows: List<List<Text>> = [["REF", "DK"], ["50", "REF"], ["NA", "NA"]]
+  survey.accept_remedies(survey.check(rows))
+
+  exported = survey.export(rows)
+  expect exported.rows == [["-9", "9"], ["50", "8"], ["-8", "8"]]
+  expect exported.codebook.columns.map(codes => codes.entries) == [
+    [entry(:refused, "-9", 1), entry(:not_applicable, "-8", 1)],
+    [
+      entry(:unknown, "9", 1),
+      entry(:refused, "8", 1, reads_as: :unspecified),
+      entry(:not_applicable, "8", 1, reads_as: :unspecified),
+    ],
+  ]
+
+  expect exported.codebook.columns[1].convention.read("8") == :absent(:unspecified)
+}
+
+test "named numbers stay when remedies are accepted" {
+  var survey = naming([column("rating", 0, 7, 1)], [(:unspecified, 9)])
+  rows: List<List<Text>> = [["DK"], ["REF"], ["NA"]]
+  report = survey.check(rows)
+  expect report.obstacle_count() == 1
+  expect report.columns[0].loss is some(loss) and loss.reasons == [:refused, :not_applicable]
+
+  survey.accept_remedies(report)
+  expect survey.export(rows).rows == [["8"], ["9"], ["9"]]
+}
 
 test "accepting another table's report doesn't bring in that table's merges" {
   rows: List<List<Text>> = [["DK"], ["REF"], ["NA"], ["SKIP"]]

@@ -1,3 +1,4 @@
+// How new codes agree across a table's columns.
 import missing { Column, Convention, Table }
 import ./helpers { column, column_to, entry, written }
 
