@@ -40,7 +40,7 @@ test "a float's fill value is recognized at any precision, and its neighbors are
   expect clue_of("{sign}{neighbor}e{fill.exponent - places}") is none
 }
 
-test "ordinary values aren't" {
+test "ordinary values don't look like codes" {
   expect clue_of(each("0", "9", "9.99", "99.7", "199", "979", "77", "-1", "1e21", "1e999")) is none
   expect clue_of(each("Nancy", "n", "a.", "1999-12-31", "--x", "é")) is none
 }

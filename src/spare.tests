@@ -7,7 +7,7 @@ test "the shortest series of nines above the valid range comes first" {
   expect choose(span(-999, 9999), [span(0, 120)], [span(998, 998)], 2) == [999, 997]
 }
 
-test "a negative series comes next" {
+test "a negative series is chosen if none above the valid range is long enough" {
   expect choose(span(-9, 99), [span(0, 97)], [], 3) == [-9, -8, -7]
   expect choose(span(-99, 999), [span(-40, 999)], [], 2) == [-99, -98]
   expect choose(span(-99, 999), [span(-20, -20), span(0, 999)], [], 2) == [-99, -98]

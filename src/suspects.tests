@@ -129,7 +129,7 @@ test "a German or Turkish code is suspected in capitals, and stays a real value"
   expect field.read_all(capitals) == capitals.map(text => Cell.value(text))
 }
 
-test "so is one that was declared in capitals" {
+test "a German or Turkish code that was declared in capitals is suspected in small letters" {
   field = Convention.free_text(codes: [
     ("WEISS NICHT", :unknown),
     ("BİLMİYORUM", :unknown),
@@ -144,7 +144,7 @@ test "a placeholder is suspected in Turkish capitals too" {
   expect Convention.free_text().suspects(["MİSSİNG"]).map(found => found.clue) == [:placeholder]
 }
 
-test "other accents tell a word from a code" {
+test "a word that differs from a code in its accents isn't suspected" {
   field = Convention.free_text(codes: [("não sei", :unknown), ("boş", :refused), ("sí", :refused)])
   expect flagged(field, ["NAO SEI", "BOS", "SI", "Sİ", "SÌ"]) == []
 }

@@ -96,12 +96,12 @@ test "a named number isn't clear for another reason, even if its own occurs nowh
   expect survey.export([["DK"]]).rows == [["8"]]
 }
 
-test "nor is it clear for a reason whose own number was passed over" {
+test "a named number isn't clear for another reason whose own number was passed over" {
   survey = naming([column("q1", 1, 5, 1)], [(:unknown, -1), (:refused, 9)])
   expect survey.export([["DK"]]).rows == [["8"]]
 }
 
-test "nor for a reason that has it as a code in another column" {
+test "a named number isn't clear for another reason that has it as a code in another column" {
   columns = [column("a", 1, 5, 1, codes: [("7", :unknown)]), column("b", 1, 5, 1)]
   expect naming(columns, [(:refused, 7)]).export([["DK", "DK"]]).rows == [["7", "9"]]
 }

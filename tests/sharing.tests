@@ -40,25 +40,25 @@ test "a number that a target declares for the reason comes before a fresh one" {
   expect exported.codebook.warnings == []
 }
 
-test "so does one that a column further left has just been given" {
+test "a number that a column further left has just been given comes before a fresh one" {
   (rating, age, score) =
     (column("rating", 1, 5, 1), column("age", 0, 120, 3), column("score", 0, 50, 3))
   expect written([rating, age, score], [["DK", "DK", "DK"]]) == [["9", "999", "999"]]
   expect written([score, rating, age], [["DK", "DK", "DK"]]) == [["99", "9", "999"]]
 }
 
-test "of several such numbers, the one that a column would prefer alone is taken" {
+test "of a reason's declared numbers, the one that a column would prefer alone is taken" {
   a = column("a", 1, 5, 3, codes: [("-1", :unknown), ("97", :unknown), ("7.0", :unknown)])
   expect written([a, column("b", 1, 5, 3)], [["DK", "DK"]]) == [["-1", "7"]]
 }
 
-test "such a number is passed over if another column reads it as another reason" {
+test "a declared number is passed over if another column reads it as another reason" {
   a = column("a", 1, 5, 1, codes: [("7", :unknown)])
   b = column("b", 1, 5, 1, codes: [("7", :refused)])
   expect written([a, b, column("c", 1, 5, 1)], [["1", "1", "DK"]]) == [["1", "1", "9"]]
 }
 
-test "or if a column with no clear number has taken it for an earlier reason" {
+test "a declared number is passed over once a column has had to take it for an earlier reason" {
   columns = [column("a", 1, 5, 1, [("9", :refused)]), column("b", 0, 8, 1), column("c", 1, 5, 1)]
   expect written(columns, [["1", "DK", "REF"]]) == [["1", "9", "8"]]
 }

@@ -382,7 +382,10 @@ test "new codes follow the rules for sharing, and never cause a loss" (drawn: Li
   expect_new_codes(drawn, Map())
 }
 
-test "so they do when some numbers are named" (drawn: List<Occurring>, named: List<(Pick, Near)>) {
+test "new codes follow the rules for sharing when some numbers are named" (
+  drawn: List<Occurring>,
+  named: List<(Pick, Near)>,
+) {
   expect_new_codes(drawn, named_codes(named))
 }
 
@@ -414,7 +417,7 @@ fn Tight.occurring(self) -> Occurring {
   Occurring { column, first: @first, others: @others }
 }
 
-test "and when the columns have only a few digits to spare" (
+test "new codes follow the rules for sharing when columns have only a few digits to spare" (
   drawn: List<Tight>,
   named: (Pick, Digit)?,
 ) {

@@ -25,7 +25,7 @@ test "a column that has only 0 takes it, and the others don't follow" {
   expect written([b, a], [["DK", "DK"]]) == [["9", "0"]]
 }
 
-test "nor do they follow if none of them has a clear number" {
+test "a column with no clear number doesn't follow another that had to take 0" {
   other = column("other", 1, 5, 1, codes: [("0", :refused), ("9", :not_applicable)])
   columns = [other, column("a", 1, 9, 1), column("b", 1, 8, 1)]
   expect written(columns, [["1", "DK", "DK"]]) == [["1", "0", "9"]]
@@ -52,7 +52,7 @@ test "a declared 0 comes after another declared number only if that one is above
   expect written([a, column("b", 30, 250, 3)], [["DK", "DK"]]) == [["7", "0"]]
 }
 
-test "other declared numbers below the range come in the order of fresh ones" {
+test "declared positive numbers below the range come in the order of fresh ones" {
   a = column("a", 3, 5, 2, codes: [("1", :unknown), ("19", :unknown), ("7", :unknown)])
   expect written([a, column("b", 30, 250, 3)], [["DK", "DK"]]) == [["1", "7"]]
 }
