@@ -102,3 +102,30 @@ test "a field of text has no ranges" {
   var field = Convention.free_text()
   expect field.declare_range(:unknown, "1", "9") fails :range_in_text_field
 }
+
+fn refusal_of(declare: fn() -> Convention fails DeclarationError) -> Text {
+  _ = declare() catch refusal { return "{refusal}" }
+  panic("the declaration should have been refused")
+}
+
+fn Convention.with_range(take self, reason: Reason, low: Str?, high: Str? = none) -> Convention {
+  var field = self
+  field.declare_range(reason, low, high)
+  field
+}
+
+test "a refused declaration says why" {
+  expect refusal_of(() => Convention.numbers("ten", "20"))
+    == `a range ends at "ten", which isn't a number`
+  expect refusal_of(() => Convention.numbers("2", "1")) == "a range's low end is above its high end"
+  expect refusal_of(() => Convention.numbers(width: 2, codes: [("999", :unknown)]))
+    == `the code "999" is wider than its field`
+  expect refusal_of(() => Convention.numbers(codes: [("99", :unknown), ("99", :refused)]))
+    == `the code "99" already means unknown`
+
+  nineties = Convention.numbers().with_range(:unknown, "90", "98")
+  expect refusal_of(() => nineties.with_range(:refused, low: "95"))
+    == "part of the range already means unknown"
+  expect refusal_of(() => Convention.free_text().with_range(:unknown, "1", "9"))
+    == "only a field of numbers can have a range of codes"
+}

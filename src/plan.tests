@@ -150,6 +150,13 @@ test "the plan's convention declares the chosen codes" {
   expect plan.write(:value("999")) fails :is_a_code("999")
 }
 
+test "a reason of my own that prints as unknown does gets its own code" {
+  plan = Plan.new(Convention.numbers("1", "5", width: 1), [:unknown, :other("unknown")])
+  cells: List<Cell> = [:absent(:unknown), :absent(:other("unknown"))]
+  expect plan.write_all(cells) == ["9", "8"]
+  expect plan.convention.read_all(["9", "8"]) == cells
+}
+
 test "a reason with only a range is written as a number from it" {
   var target = Convention.numbers("0", "120", width: 3, codes: [("-1", :other("lost"))])
   target.declare_range(:unknown, high: "-1")

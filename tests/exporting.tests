@@ -1,5 +1,5 @@
 // When a table is exported, and what its cells are written as.
-import missing { Convention, Report, Table }
+import missing { Column, Convention, Merges, Report, Table }
 import ./helpers { age_and_rating, column, column_to, messy_rows, region }
 
 test "a table with no columns keeps its empty rows" {
@@ -35,4 +35,13 @@ test "01 and 1 are written unchanged if the target is free text, or the source h
   )
 
   expect survey.export([["01"], ["2"], ["1"]]).rows == [["01"], ["2"], ["1"]]
+}
+
+test "merges don't chain" {
+  merges: Merges = Map.of_pairs([(:unknown, :refused), (:refused, :not_applicable)])
+  exported =
+    Table.new([Column { ..column("q", 1, 5, 1), merges }]).export([["DK"], ["REF"], ["NA"]])
+  expect exported.rows == [["9"], ["8"], ["8"]]
+  expect exported.codebook.columns[0].convention.read_all(["9", "8"])
+    == [:absent(:refused), :absent(:not_applicable)]
 }

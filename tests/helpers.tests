@@ -6,6 +6,7 @@ pub const survey_codes: List<(Str, Reason)> = [
   ("REF", :refused),
   ("NA", :not_applicable),
   ("SKIP", :other("skipped")),
+  ("UN", :unspecified),
 ]
 
 // A column whose source holds any number, and has the survey's codes.

@@ -111,3 +111,9 @@ test "a series goes on past a column's own named number" {
   expect survey.export([["DK"], ["REF"]]).rows == [["98"], ["99"]]
   expect survey.export([["DK"]]).rows == [["98"]]
 }
+
+test "a number that's named for a misspelled reason isn't written, and has no warning" {
+  exported = naming([column("q", 1, 5, 2)], [(:other("Skipped"), 77)]).export([["SKIP"]])
+  expect exported.rows == [["9"]]
+  expect exported.codebook.warnings == []
+}

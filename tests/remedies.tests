@@ -1,6 +1,6 @@
 // Accepting the remedies that a report offers.
 import missing { Column, Convention, Loss, Merges, Table }
-import ./helpers { age_and_rating, column, column_to, entry, naming, rating_remedy }
+import ./helpers { age_and_rating, column, column_to, entry, naming, rating_remedy, warnings }
 
 // A table whose one column has room for two codes.
 fn tight(merges: Merges = Map()) -> Table { Table.new([Column { ..column("q", 0, 7, 1), merges }]) }
@@ -103,4 +103,31 @@ test "a loss with no remedy changes nothing, even in a table that has room for o
   var survey = tight()
   survey.accept_remedies(Table.new([column("q", 0, 9, 1)]).check([["DK"]]))
   expect survey.columns[0].merges == Map()
+}
+
+test "accepting another table's report changes just the column that has the same name" {
+  checked = Table.new([column("q", 0, 7, 1), column("gone", 0, 7, 1)])
+  var survey = Table.new([column("r", 0, 7, 1), column("q", 0, 7, 1)])
+  survey.accept_remedies(checked.check([["DK", "DK"], ["REF", "REF"], ["NA", "NA"]]))
+
+  exported = survey.export([["DK", "DK"], ["REF", "REF"], ["1", "NA"]])
+  expect exported.rows == [["9", "9"], ["8", "8"], ["1", "8"]]
+  expect warnings(exported) == [`"8" means refused in r and unspecified in q`]
+}
+
+test "a reason that's given up is written alike with cells that were unspecified already" {
+  var survey = tight()
+  rows: List<List<Text>> = [["DK"], ["REF"], ["UN"]]
+  report = survey.check(rows)
+  expect report.obstacle_count() == 1
+  expect report.columns[0].loss is some(loss) and loss.reasons == [:refused]
+
+  survey.accept_remedies(report)
+  exported = survey.export(rows)
+  expect exported.rows == [["9"], ["8"], ["8"]]
+  expect exported.codebook.columns[0].entries == [
+    entry(:unknown, "9", 1),
+    entry(:refused, "8", 1, reads_as: :unspecified),
+    entry(:unspecified, "8", 1),
+  ]
 }

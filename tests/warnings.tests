@@ -100,3 +100,10 @@ test "a code has a warning for each thing that's wrong, with the columns where i
     `refused is written as "9" in a, c, though -2 was named for it`,
   ]
 }
+
+test "a named number of more than 15 digits is passed over with a warning" {
+  exported = naming([column("q", 1, 5, none)], [(:unknown, 1_000_000_000_000_000)]).export([["DK"]])
+  expect exported.rows == [["9"]]
+  expect warnings(exported)
+    == [`unknown is written as "9" in q, though 1000000000000000 was named for it`]
+}

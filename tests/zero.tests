@@ -1,6 +1,6 @@
 // A 0 looks like a real value, so it's the last number to be chosen as a code.
 import missing { Convention, Plan, Table }
-import ./helpers { column, naming, written }
+import ./helpers { column, column_to, naming, written }
 
 const three_reasons: List<List<Text>> = [["DK", "DK"], ["REF", "REF"], ["NA", "NA"]]
 
@@ -55,4 +55,12 @@ test "a declared 0 comes after another declared number only if that one is above
 test "declared positive numbers below the range come in the order of fresh ones" {
   a = column("a", 3, 5, 2, codes: [("1", :unknown), ("19", :unknown), ("7", :unknown)])
   expect written([a, column("b", 30, 250, 3)], [["DK", "DK"]]) == [["1", "7"]]
+}
+
+test "a 0 that only lies in a range of codes isn't shared" {
+  var target = Convention.numbers("1", "9", width: 1)
+  target.declare_range(:unknown, "-5", "0")
+  exported = Table.new([column_to("a", target), column("b", 1, 5, 1)]).export([["DK", "DK"]])
+  expect exported.rows == [["0", "9"]]
+  expect exported.codebook.warnings == []
 }
