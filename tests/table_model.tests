@@ -250,56 +250,89 @@ fn expect_naming(columns: [Modeled], named: NamedCodes, exported: Export) -> Lis
 fn expect_sharing(columns: [Modeled], named: NamedCodes, exported: Export) -> List<Model> {
   var targets = expect_naming(columns, named, exported)
   for reason in reasons {
-    var given = List<(Size, Token)>()
-    for position, codes in exported.codebook.columns {
-      entry = codes.entries.first_where(entry => entry.reads_as == reason) else continue
-      if targets[position].has_code(reason) { continue }
-      given.push(
-        (
-          position,
-          numbers.first_where(number => number.bare == entry.code) else panic("it's a number"),
-        )
-      )
-    }
-
-    clear = numbers.filter(
-      number => targets.all(target => (target.reason_for(number) else reason) == reason)
-        and named.all((other, its_number) => other == reason or whole(its_number) != number)
-    )
-
-    // Unless a target declares 0 for the reason, it's never shared, and is a column's last choice.
-    is_zero_declared = columns.any(modeled => modeled.target.single_reason(whole(0)) == reason)
-    preferred = clear.filter(number => number != whole(0) or is_zero_declared)
-    common =
-      preferred.filter(number => given.all(((position, _)) => targets[position].is_spare(number)))
+    given = codes_given(reason, targets, exported)
+    turn = Turn.new(reason, given, targets, named, columns)
     for (position, code) in given {
       expect targets[position].is_spare(code)
-      expect common.is_empty() or code == given[0].1
-
-      open = if common.is_empty() {
-        preferred.filter(number => targets[position].is_spare(number))
-      } else {
-        common
-      }
-
-      familiar =
-        open.filter(number => targets.any(target => target.single_reason(number) == reason))
-      expect open.is_empty() or open.has(code)
-      expect familiar.is_empty() or familiar.has(code)
-      if open.is_empty() {
-        spare = numbers.filter(number => targets[position].is_spare(number))
-        if clear.has(whole(0)) and spare.has(whole(0)) {
-          expect code == whole(0)
-        } else if code == whole(0) {
-          expect is_zero_declared or spare.size == 1
-        }
-      }
-
+      expect turn.common.is_empty() or code == given[0].1
+      turn.expect_preferred(code, targets[position], targets)
+      turn.expect_zero_last(code, targets[position])
       targets[position].codes.push((code, reason))
     }
   }
 
   targets
+}
+
+// Returns the code that was written in each column whose target still has none for a reason, with
+// the column's position.
+fn codes_given(reason: Reason, targets: [Model], exported: Export) -> List<(Size, Token)> {
+  var given = List<(Size, Token)>()
+  for position, codes in exported.codebook.columns {
+    entry = codes.entries.first_where(entry => entry.reads_as == reason) else continue
+    if targets[position].has_code(reason) { continue }
+
+    code = numbers.first_where(number => number.bare == entry.code) else panic("it's a number")
+    given.push((position, code))
+  }
+
+  given
+}
+
+// The numbers that a reason can have when its turn comes.
+data Turn {
+  reason: Reason,
+  is_zero_declared: Bool,
+  clear: List<Token>,
+  // The clear numbers, without 0 unless a target declares it for the reason.
+  preferred: List<Token>,
+  // The preferred numbers that are safe in every column that needs one.
+  common: List<Token>,
+}
+
+fn Turn.new(
+  reason: Reason,
+  given: [(Size, Token)],
+  targets: [Model],
+  named: NamedCodes,
+  columns: [Modeled],
+) -> Turn {
+  clear = numbers.filter(
+    number => targets.all(target => (target.reason_for(number) else reason) == reason)
+      and named.all((other, its_number) => other == reason or whole(its_number) != number)
+  )
+
+  is_zero_declared = columns.any(modeled => modeled.target.single_reason(whole(0)) == reason)
+  preferred = clear.filter(number => number != whole(0) or is_zero_declared)
+  common =
+    preferred.filter(number => given.all(((position, _)) => targets[position].is_spare(number)))
+  Turn { reason, is_zero_declared, clear, preferred, common }
+}
+
+// A column has to take a common number if there's one, and otherwise a preferred one that's safe.
+fn Turn.open_to(self, target: Model) -> List<Token> {
+  if @common.is_empty() { @preferred.filter(number => target.is_spare(number)) } else { @common }
+}
+
+// Of the numbers that are open to a column, one that's already a code for the reason comes first.
+fn Turn.expect_preferred(self, code: Token, target: Model, targets: [Model]) {
+  open = @open_to(target)
+  familiar = open.filter(number => targets.any(other => other.single_reason(number) == @reason))
+  expect open.is_empty() or open.has(code)
+  expect familiar.is_empty() or familiar.has(code)
+}
+
+// With no number open to it, a column takes 0 if that's clear. It takes a 0 that isn't clear only
+// if that was declared, or is all that's left.
+fn Turn.expect_zero_last(self, code: Token, target: Model) {
+  if not @open_to(target).is_empty() { return }
+
+  spare = numbers.filter(number => target.is_spare(number))
+  if @clear.has(whole(0)) and spare.has(whole(0)) {
+    expect code == whole(0)
+  } else if code == whole(0) {
+    expect @is_zero_declared or spare.size == 1
+  }
 }
 
 // A column's convention has its target's codes and those that it wrote, and no others.
