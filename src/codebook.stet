@@ -49,8 +49,20 @@ internal fn Codebook.of(
     warns(result.warnings, named, new.code, new.reason, new.column)
   }
 
-  clashes = Set.of(new_codes.map(new => new.code)).filter_map(code => warning_for(code, columns))
+  codes = Set.of(new_codes.map(new => new.code))
+  clashes = codes.filter_map(code => warning_if_read_differently(code, columns))
   Codebook { columns, warnings: clashes + naming_warnings(new_codes, named) }
+}
+
+fn warning_if_read_differently(code: Str, columns: [ColumnCodes]) -> Warning? {
+  var meanings = Map<Reason, List<Text>>()
+  for column in columns {
+    if column.convention.reason_for(code) is some(reason) {
+      meanings.get_or_insert(reason, []).push(column.name)
+    }
+  }
+
+  if meanings.size > 1 { Warning { code, meanings } } else { none }
 }
 
 fn naming_warnings(new_codes: [NewCode], named: NamedCodes) -> List<Warning> {
@@ -158,17 +170,6 @@ internal spec fn warns(
   }
 }
 
-fn warning_for(code: Str, columns: [ColumnCodes]) -> Warning? {
-  var meanings = Map<Reason, List<Text>>()
-  for column in columns {
-    if column.convention.reason_for(code) is some(reason) {
-      meanings.get_or_insert(reason, []).push(column.name)
-    }
-  }
-
-  if meanings.size > 1 { Warning { code, meanings } } else { none }
-}
-
 internal fn ColumnCodes.of(name: Str, plan: Plan, reason_counts: Map<Reason, Int>) -> ColumnCodes {
   proved require every reason, _ in reason_counts { plan.codes.has(reason) }
   claim result.name == name and identical(result.convention, plan.convention)
@@ -211,19 +212,21 @@ CodeEntry is Shown {
 
 Warning is Shown {
   fn text(self) -> Text {
-    meanings = @meanings.map((reason, names) => "{reason} in {names.join(", ")}").join(" and ")
     match @cause {
-      :read_differently => "\"{@code}\" means {meanings}"
+      :read_differently => "\"{@code}\" means {@list_meanings("in")}"
       :named_for_others(owners) => {
         others = owners.map(owner => "{owner}").join(" and ")
-        "\"{@code}\" is written for {meanings}, though it was named for {others}"
+        "\"{@code}\" is written for {@list_meanings("in")}, though it was named for {others}"
       }
       :passed_over(number) => {
-        written = @meanings.map(
-          (reason, names) => "{reason} is written as \"{@code}\" in {names.join(", ")}"
-        )
-        "{written.join(" and ")}, though {number} was named for it"
+        written = @list_meanings("is written as \"{@code}\" in")
+        "{written}, though {number} was named for it"
       }
     }
   }
+}
+
+// Lists each reason and its columns, with some words between the two.
+fn Warning.list_meanings(self, between: Str) -> Text {
+  @meanings.map((reason, names) => "{reason} {between} {names.join(", ")}").join(" and ")
 }
