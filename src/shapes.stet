@@ -44,12 +44,9 @@ pub fn caseless(text: Str) -> Text {
   folded
 }
 
-// Judges a cell that isn't a number, in a field that has these codes, which are caseless.
-pub fn word_clue(text: Str, codes: Set<Text> = Set()) -> Clue? {
-  folded = caseless(text)
-  if codes.has(folded) { return :like_a_code }
-
-  word = unicode.trim(folded)
+// Says whether a text is a blank or a placeholder, which would be suspected in any field.
+pub fn placeholder_clue(caseless_text: Str) -> Clue? {
+  word = unicode.trim(caseless_text)
   if word.is_empty() { return :blank }
   if placeholders.has(word) or is_punctuation(word) or is_dot_letter(word) { return :placeholder }
   if is_placeholder_date(word) { :placeholder_date } else { none }

@@ -1,5 +1,6 @@
 fn clue_of(text: Str) -> Clue? {
-  if Number.parse(text) is some(number) { number_clue(text, number) } else { word_clue(text) }
+  number = Number.parse(text) else return placeholder_clue(caseless(text))
+  number_clue(text, number)
 }
 
 test "common codes are recognized by their look" {

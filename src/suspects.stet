@@ -83,8 +83,11 @@ fn Convention.clue(self, text: Str, caseless_codes: Set<Text>) -> Clue? {
   }
 }
 
+// Judges a cell that isn't a number.
 fn Convention.word_clue(self, text: Str, caseless_codes: Set<Text>) -> Clue? {
-  if shapes.word_clue(text, caseless_codes) is some(clue) { return clue }
+  word = shapes.caseless(text)
+  if caseless_codes.has(word) { return :like_a_code }
+  if shapes.placeholder_clue(word) is some(clue) { return clue }
   if @values is :numbers(_) { :not_a_number } else { none }
 }
 
