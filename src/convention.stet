@@ -221,7 +221,6 @@ fn parse_end(end: Str?) -> Number? fails DeclarationError {
 // codes, and the first is the one that's written.
 pub fn Convention.declare(edit self, code: Str, reason: Reason) fails DeclarationError {
   claim if succeeds { @reason_for(code) == reason } else { identical(self, old self) }
-  claim if (old self).fits(code) and (old self).reason_for(code) is none { succeeds }
   claim succeeds
     == ((old self).fits(code) and every _, earlier in old @declared {
       earlier.reason == reason or not @is_same(earlier.text, code)
