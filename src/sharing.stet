@@ -1,7 +1,7 @@
 // Choosing new codes that agree across a table's columns.
 import ./convention { Convention }
 import ./reason { Reason }
-import ./spare { CodeNumber, Space, Span }
+import ./spare { CodeNumber, Space, Span, Zero }
 
 // A column's new codes, in the order that they were settled.
 pub type Choice = Map<Reason, CodeNumber>
@@ -51,14 +51,18 @@ pub fn choose_codes(
     }
 
     familiar = singles.filter(single => single.1 == reason).map(single => single.0)
+    clear_familiar = Set.of(familiar.filter(number => is_clear(number, reason, targets, chosen)))
     clear = Preference {
-      familiar: Set.of(familiar.filter(number => is_clear(number, reason, targets, chosen))),
+      zero: Zero.among(clear_familiar),
+      familiar: clear_familiar,
       declared: singles.filter(single => single.1 != reason).map(single => Span.only(single.0))
         + ranges.filter(range => range.1 != reason).map(range => range.0),
       chosen,
     }
 
-    settle(edit columns, reason, clear, Preference { familiar: Set.of(familiar) })
+    all_familiar = Set.of(familiar)
+    last_resort = Preference { zero: Zero.among(all_familiar), familiar: all_familiar }
+    settle(edit columns, reason, clear, last_resort)
     chosen.extend(columns.filter_map(column => column.choice.get(reason)))
   }
 
@@ -113,10 +117,8 @@ fn settle(
 
   demands =
     columns.filter_map(column => if column.waits_for(reason) { column.demand() } else { none })
-
-  // A 0 looks like a real value, so no column takes one for another's sake unless it's declared.
   var common = Demand.joint(demands).pick(clear)
-  if common == 0 and not clear.familiar.has(0) { common = none }
+  if common is some(number) and not clear.zero.may_share(number) { common = none }
 
   for position, edit column in columns {
     if not column.waits_for(reason) { continue }
@@ -197,14 +199,15 @@ data Preference {
   // Single codes that the reason has already. They're never avoided, since one may lie inside
   // another reason's range.
   familiar: Set<CodeNumber>,
+  zero: Zero,
   // The codes that the targets declare for other reasons, and those chosen or named for them.
   declared: List<Span> = [],
   chosen: Set<CodeNumber> = Set(),
 }
 
-// Prefers a number that a column has just been given, unless it's 0.
+// Prefers a number that a column has just been given, if others may share it.
 fn Preference.follow(edit self, number: CodeNumber) {
-  if number != 0 { @familiar.add(number) }
+  if @zero.may_share(number) { @familiar.add(number) }
 }
 
 spec fn Preference.avoids_nothing(self) -> Bool { @declared.is_empty() and @chosen.is_empty() }
@@ -241,7 +244,8 @@ fn Demand.pick(self, preference: Preference) -> CodeNumber? {
     every number: CodeNumber { not @accepts(number) }
   }
 
-  if @space.best_of(preference.familiar.difference(@used).keys()) is some(number) { return number }
+  familiar = preference.familiar.difference(@used).keys()
+  if @space.best_of(familiar, preference.zero) is some(number) { return number }
 
   // Its own codes stay in the series, so that it goes on from 999 to 998 as it would alone.
   space = @space.without(preference.declared + spans_of(preference.chosen.difference(@used)))

@@ -1,4 +1,5 @@
 // Finding whole numbers that a field has no other use for.
+part ranking
 
 // Statistics programs hold numbers as floats, which can merge two codes that are any longer.
 pub const max_digits = 15
@@ -118,47 +119,6 @@ pub fn highest_free(room: Span, taken: [Span], count: Size) -> List<Int> {
     .map(number => -number)
 }
 
-// Chooses count numbers in the room that are neither valid nor reserved, or all that there are. It
-// prefers a series that a reader will recognize, such as 999, 998, 997, and then -9, -8, -7.
-pub fn choose(room: Span, valid: [Span], reserved: [Span], count: Size) -> List<Int> {
-  claim result.size <= count and every number in result { is_free(number, room, valid + reserved) }
-  claim every i in 0..result.size {
-    every j in 0..i { result[j] != result[i] }
-  }
-
-  claim if result.size < count {
-    every number in room.low..=room.high {
-      if is_free(number, room, valid + reserved) { result.has(number) }
-    }
-  }
-
-  taken = valid + reserved
-  highest_valid = valid.map(span => span.high).max() else 0
-  lowest_valid = valid.map(span => span.low).min() else 0
-
-  // A series stays clear of the valid values' gaps, where a code would pass for a value.
-  above = Span { low: min(max(highest_valid, 0) + 1, beyond_codes), high: room.high }.within(room)
-  below = Span { low: room.low, high: max(min(lowest_valid, 0) - 1, -beyond_codes) }.within(room)
-
-  for digits in 1..=max_digits {
-    series = highest_free(with_digits(digits).within(above), taken, count)
-    if series.size == count { return series }
-  }
-
-  for digits in 1..=max_digits {
-    series = lowest_free(with_digits(digits).mirrored().within(below), taken, count)
-    if series.size == count { return series }
-  }
-
-  // No series is long enough, so any number will do. The last is 0, which looks most like a value.
-  negative = Span { ..room, high: -1 }.within(room)
-  rest = Span { low: 1, high: max(highest_valid, 0) }.within(room)
-  var codes = highest_free(above, taken, count)
-  codes += lowest_free(negative, taken, count - codes.size)
-  codes += shortest_free(rest, taken, count - codes.size)
-  codes + lowest_free(Span.only(0).within(room), taken, count - codes.size)
-}
-
 // Returns up to count free numbers, from 9 down to 1, then from 99 down to 10, and so on.
 fn shortest_free(room: Span, taken: [Span], count: Size) -> List<Int> {
   claim result.size <= count and every number in result { is_free(number, room, taken) }
@@ -254,24 +214,4 @@ fn Space.valid_for(self, room: Span) -> List<Span> {
   if @valid.min_by(span => span.low) is some(lowest) { spans.push(lowest) }
   if @valid.max_by(span => span.high) is some(highest) { spans.push(highest) }
   spans
-}
-
-// Returns the number that `choose` would take first, if these were the only free ones. But a 0 is
-// only offered if it was declared, so here it comes straight after the negative numbers.
-pub fn Space.best_of(self, numbers: [CodeNumber]) -> CodeNumber? {
-  claim if result is some(best) { @has(best) and numbers.has(best) }
-
-  highest_valid = @valid.map(span => span.high).max() else 0
-  lowest_valid = @valid.map(span => span.low).min() else 0
-  numbers.filter(number => @has(number)).min_by(number => {
-    if number > max(highest_valid, 0) {
-      (0, "{number}".size, -number)
-    } else if number < min(lowest_valid, 0) {
-      (1, "{number}".size, number)
-    } else if number <= 0 {
-      (2, 0, number)
-    } else {
-      (3, "{number}".size, -number)
-    }
-  })
 }

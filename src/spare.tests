@@ -79,13 +79,15 @@ test "the best of some numbers is the one that would be chosen if no others were
   space = drawn.space()
   first = space.without(others.map(n => span(n, n))).choose(1).first()
 
-  // Among these, a 0 was declared, and comes before a positive number that isn't above the range.
-  yields_to_zero = numbers.has(0)
+  // A declared 0 comes before a positive number that isn't above the range.
+  zero = each(Zero.all)
+  yields_to_zero = zero is :declared
+    and numbers.has(0)
     and space.has(0)
     and first is some(number)
     and number > 0
     and space.valid.any(valid => number <= valid.high)
-  expect space.best_of(numbers.map(n => CodeNumber(n))).map(n => Int(n))
+  expect space.best_of(numbers.map(n => CodeNumber(n)), zero).map(n => Int(n))
     == if yields_to_zero { some(0) } else { first }
 }
 
