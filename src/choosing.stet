@@ -201,18 +201,22 @@ internal fn Convention.code_space(self) -> Space {
   Space { room, valid: Frozen.of(valid), reserved: singles + ranges }
 }
 
+internal data SingleCode { number: CodeNumber, reason: Reason }
+
 // The whole numbers that are read as single codes. In a field of text, the code 09 isn't one.
-internal fn Convention.single_numbers(self) -> List<(CodeNumber, Reason)> {
+internal fn Convention.single_numbers(self) -> List<SingleCode> {
   @declared.filter_map((_, code) => {
     number =
       try CodeNumber.of((try Number.parse(code.text.trim())).floor_within(spare.beyond_codes))
-    if @is_same(code.text, "{number}") { (number, code.reason) } else { none }
+    if @is_same(code.text, "{number}") { SingleCode { number, reason: code.reason } } else { none }
   })
 }
 
+internal data SpanOfCodes { span: Span, reason: Reason }
+
 // The whole numbers in each range of codes.
-internal fn Convention.range_spans(self) -> List<(Span, Reason)> {
-  @code_ranges.map(codes => (span_of(codes.range), codes.reason))
+internal fn Convention.range_spans(self) -> List<SpanOfCodes> {
+  @code_ranges.map(codes => SpanOfCodes { span: span_of(codes.range), reason: codes.reason })
 }
 
 // Whether a number is safe as a new code, and the field allows it.

@@ -1,7 +1,8 @@
 // Choosing new codes that agree across a table's columns.
 import ./convention { Convention }
+import ./preference { CodesInUse, Preference }
 import ./reason { Reason }
-import ./spare { CodeNumber, Space, Span, Zero }
+import ./spare { CodeNumber, Space, Span }
 
 // A column's new codes, in the order that they were settled.
 pub type Choice = Map<Reason, CodeNumber>
@@ -31,9 +32,6 @@ pub fn choose_codes(
     honors(choice, named, targets[position], needs[position])
   }
 
-  singles = Set.of(targets.flat_map(target => target.single_numbers())).keys()
-  ranges = Set.of(targets.flat_map(target => target.range_spans())).keys()
-
   // Named numbers are given out first, or an earlier reason with no clear number could take one.
   var columns = List.filled_by(
     targets.size,
@@ -41,8 +39,7 @@ pub fn choose_codes(
   )
   spec start = columns
 
-  // A named number isn't clear for other reasons, even if no column needs it.
-  var chosen = Set.of(named.filter_map((_, number) => CodeNumber.of(number)))
+  var in_use = CodesInUse.new(targets, named)
   reasons = reason.in_order(needs.flat_map(wanted => wanted))
   for index, reason in reasons {
     invariant columns.size == start.size and every position, column in columns {
@@ -50,20 +47,8 @@ pub fn choose_codes(
         and every done in reasons[..index] { not column.waits_for(done) }
     }
 
-    familiar = singles.filter(single => single.1 == reason).map(single => single.0)
-    clear_familiar = Set.of(familiar.filter(number => is_clear(number, reason, targets, chosen)))
-    clear = Preference {
-      zero: Zero.among(clear_familiar),
-      familiar: clear_familiar,
-      declared: singles.filter(single => single.1 != reason).map(single => Span.only(single.0))
-        + ranges.filter(range => range.1 != reason).map(range => range.0),
-      chosen,
-    }
-
-    all_familiar = Set.of(familiar)
-    last_resort = Preference { zero: Zero.among(all_familiar), familiar: all_familiar }
-    settle(edit columns, reason, clear, last_resort)
-    chosen.extend(columns.filter_map(column => column.choice.get(reason)))
+    settle(edit columns, reason, in_use.clear_for(reason, targets), in_use.last_resort_for(reason))
+    in_use.allot(columns.filter_map(column => column.choice.get(reason)))
   }
 
   columns.map(column => column.choice)
@@ -91,18 +76,6 @@ pub spec fn number_due(reason: Reason, named: NamedCodes, target: Convention) ->
   if is_unshared and target.may_choose(number) { number } else { none }
 }
 
-// Whether no column reads a number as another reason. Those chosen so far are for earlier reasons,
-// or were named. A column that still waits has passed over its own reason's named number.
-fn is_clear(
-  number: CodeNumber,
-  reason: Reason,
-  targets: [read Convention],
-  chosen: Set<CodeNumber>,
-) -> Bool {
-  not chosen.has(number)
-    and targets.all(target => (target.reason_for("{number}") else reason) == reason)
-}
-
 // Gives one reason a number in each column that needs it, from left to right.
 fn settle(
   edit columns: List<Progress>,
@@ -124,14 +97,14 @@ fn settle(
     if not column.waits_for(reason) { continue }
 
     number = if (common else column.demand().pick(clear)) is some(found) {
-      clear.follow(found)
+      clear.pass_on(found)
       found
     } else {
       proof column.has_a_number_left(reason)
       column.demand().pick(last_resort) else panic("a column with no loss has a number left")
     }
 
-    last_resort.follow(number)
+    last_resort.pass_on(number)
     column.choice[reason] = number
   }
 }
@@ -194,24 +167,6 @@ proof fn Progress.has_a_number_left(self, reason: Reason) {
   }
 }
 
-// Which numbers to try first for a reason, and which to avoid.
-data Preference {
-  // Single codes that the reason has already. They're never avoided, since one may lie inside
-  // another reason's range.
-  familiar: Set<CodeNumber>,
-  zero: Zero,
-  // The codes that the targets declare for other reasons, and those chosen or named for them.
-  declared: List<Span> = [],
-  chosen: Set<CodeNumber> = Set(),
-}
-
-// Prefers a number that a column has just been given, if others may share it.
-fn Preference.follow(edit self, number: CodeNumber) {
-  if @zero.may_share(number) { @familiar.add(number) }
-}
-
-spec fn Preference.avoids_nothing(self) -> Bool { @declared.is_empty() and @chosen.is_empty() }
-
 // What a column asks of a new code, or what several do that are to get the same one.
 data Demand {
   space: Space,
@@ -248,7 +203,8 @@ fn Demand.pick(self, preference: Preference) -> CodeNumber? {
   if @space.best_of(familiar, preference.zero) is some(number) { return number }
 
   // Its own codes stay in the series, so that it goes on from 999 to 998 as it would alone.
-  space = @space.without(preference.declared + spans_of(preference.chosen.difference(@used)))
+  space =
+    @space.without(preference.declared_for_others + spans_of(preference.allotted.difference(@used)))
   number = try (space.choose(@count).first_where(number => not @used.has(CodeNumber(number)))
     else space.without(spans_of(@used)).choose(1).first())
 
