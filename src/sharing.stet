@@ -29,7 +29,7 @@ pub fn choose_codes(
   }
 
   claim result.size == targets.size and every position, choice in result {
-    honors(choice, named, targets[position], needs[position])
+    gives_due_numbers(choice, named, targets[position], needs[position])
   }
 
   // Named numbers are given out first, or an earlier reason with no clear number could take one.
@@ -43,7 +43,7 @@ pub fn choose_codes(
   reasons = reason.in_order(needs.flat_map(wanted => wanted))
   for index, reason in reasons {
     invariant columns.size == start.size and every position, column in columns {
-      column.follows(start[position])
+      column.keeps_codes_of(start[position])
         and every done in reasons[..index] { not column.waits_for(done) }
     }
 
@@ -61,7 +61,12 @@ pub spec fn are_different(choice: Choice) -> Bool {
 }
 
 // Whether each reason that needs a number has the one that's due to it.
-pub spec fn honors(choice: Choice, named: NamedCodes, target: Convention, needs: [Reason]) -> Bool {
+pub spec fn gives_due_numbers(
+  choice: Choice,
+  named: NamedCodes,
+  target: Convention,
+  needs: [Reason],
+) -> Bool {
   every reason in needs {
     if number_due(reason, named, target) is some(number) {
       choice.get(reason) is some(given) and given == number
@@ -85,7 +90,7 @@ fn settle(
 ) {
   proved require last_resort.avoids_nothing()
   claim columns.size == (old columns).size and every position, column in columns {
-    column.follows((old columns)[position]) and not column.waits_for(reason)
+    column.keeps_codes_of((old columns)[position]) and not column.waits_for(reason)
   }
 
   demands =
@@ -120,13 +125,13 @@ type Progress { space: Space, needs: List<Reason>, choice: Choice = Map() }
 fn Progress.new(target: Convention, needs: [Reason], named: NamedCodes) -> Progress {
   proved require target.spare_numbers(needs.size).size == needs.size
   claim identical(result.space, target.code_space()) and result.needs == needs
-  claim honors(result.choice, named, target, needs)
+  claim gives_due_numbers(result.choice, named, target, needs)
 
   space = target.code_space()
   var choice = Choice()
   reasons = reason.in_order(needs)
   for index, reason in reasons {
-    invariant are_different(choice) and honors(choice, named, target, reasons[..index])
+    invariant are_different(choice) and gives_due_numbers(choice, named, target, reasons[..index])
     invariant every done, number in choice {
       needs.has(done) and space.has(number) and named.get(done) == Int(number)
     }
@@ -149,7 +154,7 @@ fn Progress.demand(self) -> Demand {
 }
 
 // Whether it's the same column, with at least the codes that it had.
-spec fn Progress.follows(self, earlier: Progress) -> Bool {
+spec fn Progress.keeps_codes_of(self, earlier: Progress) -> Bool {
   identical(@space, earlier.space)
     and @needs == earlier.needs
     and every reason, number in earlier.choice { @choice.has(reason) and @choice[reason] == number }

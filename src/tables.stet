@@ -165,7 +165,7 @@ pub spec fn Table.writes_named_codes(self, rows: [List<Text>], written: [List<Te
     row.size == @columns.size
       and written[index].size == row.size
       and every position, column in @columns {
-        column.is_named(row[position], written[index][position], @named_codes)
+        column.writes_due_number(row[position], written[index][position], @named_codes)
       }
   }
 }
@@ -230,11 +230,11 @@ fn Table.write(self, rows: [List<Text>], report: Report) -> Export {
   })
 
   prove every row in rows {
-    every position, column in @columns { column.is_ready(row[position], plans[position]) }
+    every position, column in @columns { column.can_write_with(row[position], plans[position]) }
   } by {
     found = report.columns[position]
     prove cells_at(rows, position).has(row[position])
-    column.readies(found, cells_at(rows, position), plans[position], row[position])
+    column.can_write_checked_cell(found, cells_at(rows, position), plans[position], row[position])
   }
 
   written = rows.map(row => @write_row(row, plans))
@@ -261,7 +261,7 @@ fn Table.plan(self, reasons: [List<Reason>]) -> List<Plan> {
   claim never panics
   claim result.size == @columns.size and every position, column in @columns {
     result[position].is_made_for(column.target, reasons[position], column.merges)
-      and column.honors(@named_codes, reasons[position], result[position])
+      and column.plans_due_numbers(@named_codes, reasons[position], result[position])
   }
 
   var needs = List<List<Reason>>()
@@ -279,7 +279,7 @@ fn Table.plan(self, reasons: [List<Reason>]) -> List<Plan> {
   for position, column in @columns {
     invariant plans.size == position and every done, planned in plans {
       planned.is_made_for(@columns[done].target, reasons[done], @columns[done].merges)
-        and @columns[done].honors(@named_codes, reasons[done], planned)
+        and @columns[done].plans_due_numbers(@named_codes, reasons[done], planned)
     }
 
     prove every reason in needs[position] { choices[position].keys().has(reason) }
@@ -291,11 +291,11 @@ fn Table.plan(self, reasons: [List<Reason>]) -> List<Plan> {
 
 fn Table.write_row(self, row: [Text], plans: [Plan]) -> List<Text> {
   proved require row.size == plans.size == @columns.size
-    and every position, column in @columns { column.is_ready(row[position], plans[position]) }
+    and every position, column in @columns { column.can_write_with(row[position], plans[position]) }
 
   claim result.size == row.size and every position, column in @columns {
     column.is_faithful(row[position], result[position], plans[position].convention)
-      and column.follows(plans[position], row[position], result[position])
+      and column.writes_planned_code(plans[position], row[position], result[position])
   }
 
   List.filled_by(
@@ -307,7 +307,7 @@ fn Table.write_row(self, row: [Text], plans: [Plan]) -> List<Text> {
 // Lists the codes that the plans write, and that their own targets didn't declare.
 fn Table.new_codes(self, plans: [Plan]) -> List<NewCode> {
   proved require plans.size == @columns.size
-  claim every position, column in @columns { column.is_covered_by(result, plans[position]) }
+  claim every position, column in @columns { column.has_new_codes_among(result, plans[position]) }
 
   var codes = List<NewCode>()
   for position, column in @columns { codes.append(column.new_codes(plans[position])) }

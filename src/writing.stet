@@ -24,7 +24,7 @@ internal fn Column.plan(self, reasons: [Reason], choice: Choice) -> Plan {
 }
 
 internal fn Column.new_codes(self, planned: Plan) -> List<NewCode> {
-  claim @is_covered_by(result, planned)
+  claim @has_new_codes_among(result, planned)
 
   planned.codes.filter_map((reason, code) => if @target.reason_for(code) is none {
     NewCode { code, reason: @merges.get(reason) else reason, column: @name }
@@ -34,9 +34,9 @@ internal fn Column.new_codes(self, planned: Plan) -> List<NewCode> {
 }
 
 internal fn Column.write(self, text: Str, planned: Plan) -> Text {
-  proved require @is_ready(text, planned)
+  proved require @can_write_with(text, planned)
   claim @is_faithful(text, result, planned.convention)
-  claim @follows(planned, text, result)
+  claim @writes_planned_code(planned, text, result)
 
   planned.write(@source.read(text)) catch _ { panic("the check found no cell that's refused") }
 }

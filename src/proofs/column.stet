@@ -2,7 +2,7 @@
 part of column
 
 // A plan for the reasons in a report can write any cell that the report found nothing wrong with.
-internal proof fn Column.readies(
+internal proof fn Column.can_write_checked_cell(
   self,
   found: ColumnReport,
   texts: [Text],
@@ -11,7 +11,7 @@ internal proof fn Column.readies(
 ) {
   require @is_judged_by(found, texts), found.bad_values.is_empty(), texts.has(text)
   require planned.is_made_for(@target, found.reason_counts.keys(), @merges)
-  claim @is_ready(text, planned)
+  claim @can_write_with(text, planned)
 
   planned.holds_what_its_target_does(@target, found.reason_counts.keys(), @merges)
   if @source.reason_for(text) is some(reason) { prove found.reason_counts.keys().has(reason) }

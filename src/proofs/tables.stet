@@ -2,12 +2,17 @@
 part of tables
 
 // Whether each absence is written as the code that its column's plan has for it.
-spec fn Table.follows(self, plans: [Plan], rows: [List<Text>], written: [List<Text>]) -> Bool {
+spec fn Table.writes_planned_codes(
+  self,
+  plans: [Plan],
+  rows: [List<Text>],
+  written: [List<Text>],
+) -> Bool {
   plans.size == @columns.size and written.size == rows.size and every index, row in rows {
     row.size == @columns.size
       and written[index].size == row.size
       and every position, column in @columns {
-        column.follows(plans[position], row[position], written[index][position])
+        column.writes_planned_code(plans[position], row[position], written[index][position])
       }
   }
 }
@@ -19,24 +24,28 @@ proof fn Table.keeps_named_codes(
   plans: [Plan],
   report: Report,
 ) {
-  require @is_judged_by(report, rows), @follows(plans, rows, written)
+  require @is_judged_by(report, rows), @writes_planned_codes(plans, rows, written)
   require every position, column in @columns {
-    column.honors(@named_codes, report.columns[position].reason_counts.keys(), plans[position])
+    column.plans_due_numbers(
+      @named_codes,
+      report.columns[position].reason_counts.keys(),
+      plans[position],
+    )
   }
 
   claim @writes_named_codes(rows, written)
 
   prove every index, row in rows {
     every position, column in @columns {
-      column.is_named(row[position], written[index][position], @named_codes)
+      column.writes_due_number(row[position], written[index][position], @named_codes)
     }
   } by {
     prove cells_at(rows, position).has(row[position])
     if column.source.reason_for(row[position]) is some(reason) {
       prove report.columns[position].reason_counts.keys().has(reason)
-      prove column.follows(plans[position], row[position], written[index][position])
+      prove column.writes_planned_code(plans[position], row[position], written[index][position])
       prove plans[position].codes.get(reason) == written[index][position]
-      prove column.honors(
+      prove column.plans_due_numbers(
         @named_codes,
         report.columns[position].reason_counts.keys(),
         plans[position],
@@ -56,7 +65,7 @@ proof fn Table.lists_what_it_writes(
   report: Report,
   listed: [ColumnCodes],
 ) {
-  require @is_judged_by(report, rows), @follows(plans, rows, written)
+  require @is_judged_by(report, rows), @writes_planned_codes(plans, rows, written)
   require listed.size == @columns.size and every position, codes in listed {
     codes.lists(plans[position], report.columns[position].reason_counts)
   }
@@ -72,8 +81,11 @@ proof fn Table.warns_of_what_it_writes(
   new_codes: [NewCode],
   warnings: [Warning],
 ) {
-  require @follows(plans, rows, written)
-  require every position, column in @columns { column.is_covered_by(new_codes, plans[position]) }
+  require @writes_planned_codes(plans, rows, written)
+  require every position, column in @columns {
+    column.has_new_codes_among(new_codes, plans[position])
+  }
+
   require every new in new_codes {
     codebook.warns(warnings, @named_codes, new.code, new.reason, new.column)
   }

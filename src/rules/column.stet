@@ -51,14 +51,19 @@ internal spec fn Column.number_due(self, reason: Reason, named: NamedCodes) -> I
   if @target.has_code_for(meant) { none } else { sharing.number_due(meant, named, @target) }
 }
 
-internal spec fn Column.honors(self, named: NamedCodes, reasons: [Reason], planned: Plan) -> Bool {
+internal spec fn Column.plans_due_numbers(
+  self,
+  named: NamedCodes,
+  reasons: [Reason],
+  planned: Plan,
+) -> Bool {
   every reason in reasons {
     if @number_due(reason, named) is some(number) { planned.codes.get(reason) == "{number}" }
   }
 }
 
 // Whether a list has each of a plan's codes that the target didn't declare.
-internal spec fn Column.is_covered_by(self, new_codes: [NewCode], planned: Plan) -> Bool {
+internal spec fn Column.has_new_codes_among(self, new_codes: [NewCode], planned: Plan) -> Bool {
   every reason, code in planned.codes {
     @target.reason_for(code) is not none or any new in new_codes {
       new.code == code and new.reason == (@merges.get(reason) else reason) and new.column == @name
@@ -67,7 +72,7 @@ internal spec fn Column.is_covered_by(self, new_codes: [NewCode], planned: Plan)
 }
 
 // Whether a plan is for this column's target, and can write a cell.
-internal spec fn Column.is_ready(self, text: Str, planned: Plan) -> Bool {
+internal spec fn Column.can_write_with(self, text: Str, planned: Plan) -> Bool {
   planned.convention.is_like(@target)
     and if @source.reason_for(text) is some(reason) {
       planned.codes.get(reason) is some(code)
@@ -94,13 +99,18 @@ internal spec fn Column.is_faithful(self, text: Str, written: Str, reader: Conve
     }
 }
 
-internal spec fn Column.follows(self, planned: Plan, text: Str, written: Str) -> Bool {
+internal spec fn Column.writes_planned_code(self, planned: Plan, text: Str, written: Str) -> Bool {
   opaque
   if @source.reason_for(text) is some(reason) { planned.codes.get(reason) == written }
 }
 
 // Whether a cell is written as the named number that's due to it, if there is one.
-internal spec fn Column.is_named(self, text: Str, written: Str, named: NamedCodes) -> Bool {
+internal spec fn Column.writes_due_number(
+  self,
+  text: Str,
+  written: Str,
+  named: NamedCodes,
+) -> Bool {
   if @source.reason_for(text) is some(reason) and @number_due(reason, named) is some(number) {
     written == "{number}"
   }
