@@ -14,7 +14,7 @@ internal fn Column.plan(self, reasons: [Reason], choice: Choice) -> Plan {
   proved require every reason in reasons { not @lacks_code(reason, choice.keys()) }
   claim result.is_made_for(@target, reasons, @merges)
   claim every reason in reasons {
-    meant = @merges.get(reason) else reason
+    meant = @after_merges(reason)
     @target.has_code_for(meant)
       or (choice.get(meant) is some(number) and result.codes.get(reason) == "{number}")
   }

@@ -1,6 +1,9 @@
 // The terms in which claims state the rules for one column of a table.
 part of column
 
+// The reason that an absence is written as. Merges don't chain.
+spec fn Column.after_merges(self, reason: Reason) -> Reason { @merges.get(reason) else reason }
+
 // Whether a report has the column's name and the reasons that occur, has a loss exactly when a plan
 // for them does, and has bad values exactly when there are some.
 internal spec fn Column.is_judged_by(self, found: ColumnReport, texts: [Text]) -> Bool {
@@ -12,12 +15,14 @@ internal spec fn Column.is_judged_by(self, found: ColumnReport, texts: [Text]) -
     and found.bad_values.is_empty() == (@can_write(texts) and @keeps_apart(texts))
 }
 
+// Whether the target can hold each real value.
 internal spec fn Column.can_write(self, texts: [Text]) -> Bool {
   every text in texts {
     @source.reason_for(text) is not none or plan.can_hold(@target, text)
   }
 }
 
+// Whether real values that differ in the source still differ in the target.
 internal spec fn Column.keeps_apart(self, texts: [Text]) -> Bool {
   every a in texts {
     every b in texts {
@@ -34,23 +39,25 @@ internal spec fn Column.confuses(self, a: Str, b: Str) -> Bool {
 // now unspecified.
 internal spec fn Column.gives_up_just(self, report: Report, before: Column) -> Bool {
   identical(self, Column { ..before, merges: @merges }) and every reason: Reason {
-    meant = before.merges.get(reason) else reason
-    (@merges.get(reason) else reason)
+    meant = before.after_merges(reason)
+    @after_merges(reason)
       == if report.offers_to_give_up(@name, meant) { :unspecified } else { meant }
   }
 }
 
+// Whether a reason, after merges, has no code in the target and isn't among those given a new one.
 internal spec fn Column.lacks_code(self, reason: Reason, given: [Reason]) -> Bool {
-  meant = @merges.get(reason) else reason
+  meant = @after_merges(reason)
   not @target.has_code_for(meant) and not given.has(meant)
 }
 
 // The named number that a reason has to be written as, after merges, if there is one.
 internal spec fn Column.number_due(self, reason: Reason, named: NamedCodes) -> Int? {
-  meant = @merges.get(reason) else reason
+  meant = @after_merges(reason)
   if @target.has_code_for(meant) { none } else { sharing.number_due(meant, named, @target) }
 }
 
+// Whether a plan gives each reason the named number that's due to it, if there is one.
 internal spec fn Column.plans_due_numbers(
   self,
   named: NamedCodes,
@@ -66,7 +73,7 @@ internal spec fn Column.plans_due_numbers(
 internal spec fn Column.has_new_codes_among(self, new_codes: [NewCode], planned: Plan) -> Bool {
   every reason, code in planned.codes {
     @target.reason_for(code) is not none or any new in new_codes {
-      new.code == code and new.reason == (@merges.get(reason) else reason) and new.column == @name
+      new.code == code and new.reason == @after_merges(reason) and new.column == @name
     }
   }
 }
@@ -76,8 +83,8 @@ internal spec fn Column.can_write_with(self, text: Str, planned: Plan) -> Bool {
   planned.convention.is_like(@target)
     and if @source.reason_for(text) is some(reason) {
       planned.codes.get(reason) is some(code)
-        and planned.convention.reason_for(code) == (@merges.get(reason) else reason)
-        and plan.is_safe_for(code, @merges.get(reason) else reason, @target)
+        and planned.convention.reason_for(code) == @after_merges(reason)
+        and plan.is_safe_for(code, @after_merges(reason), @target)
     } else {
       plan.can_hold(planned.convention, text) and plan.can_hold(@target, text)
     }
@@ -89,7 +96,7 @@ internal spec fn Column.is_faithful(self, text: Str, written: Str, reader: Conve
   reader.is_like(@target)
     and @target.fits(written)
     and if @source.reason_for(text) is some(reason) {
-      meant = @merges.get(reason) else reason
+      meant = @after_merges(reason)
       reader.reason_for(written) == meant and plan.is_safe_for(written, meant, @target)
     } else {
       reader.reason_for(written) is none
@@ -99,6 +106,7 @@ internal spec fn Column.is_faithful(self, text: Str, written: Str, reader: Conve
     }
 }
 
+// Whether an absence is written as the code that the plan has for its reason.
 internal spec fn Column.writes_planned_code(self, planned: Plan, text: Str, written: Str) -> Bool {
   opaque
   if @source.reason_for(text) is some(reason) { planned.codes.get(reason) == written }
@@ -133,6 +141,6 @@ internal spec fn Column.is_warned_of(
   warnings: [Warning],
 ) -> Bool {
   if @source.reason_for(text) is some(reason) and @target.reason_for(written) is none {
-    codebook.warns(warnings, named, written, @merges.get(reason) else reason, @name)
+    codebook.warns(warnings, named, written, @after_merges(reason), @name)
   }
 }
