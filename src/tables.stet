@@ -1,5 +1,5 @@
 // Checking and exporting all of a table's columns together.
-part proofs/tables
+part rules/tables, proofs/tables
 
 import ./codebook { Codebook, ColumnCodes, NewCode, Warning }
 import ./column { Column }
@@ -68,16 +68,6 @@ pub fn Table.check(self, rows: [List<Text>]) -> Report {
   Report { bad_rows, columns }
 }
 
-spec fn Table.is_judged_by(self, report: Report, rows: [List<Text>]) -> Bool {
-  report.columns.size == @columns.size and every position, column in @columns {
-    column.is_judged_by(report.columns[position], cells_at(rows, position))
-  }
-}
-
-spec fn cells_at(rows: [List<Text>], position: Int) -> [Text] {
-  rows.map(row => row.get(position) else "")
-}
-
 // Writes as unspecified the reasons that a report shows as lost, in the columns that it names. A
 // loss that has no remedy changes nothing.
 pub fn Table.accept_remedies(edit self, report: Report) {
@@ -140,75 +130,6 @@ pub fn Table.export(self, rows: [List<Text>]) -> Export fails Report {
   }
 
   @write(rows, report)
-}
-
-// Whether the rows keep their shape, and each cell reads back by the codebook.
-pub spec fn Table.is_faithful(self, rows: [List<Text>], exported: Export) -> Bool {
-  exported.codebook.columns.size == @columns.size
-    and exported.rows.size == rows.size
-    and every index, row in rows {
-      row.size == @columns.size
-        and exported.rows[index].size == row.size
-        and every position, column in @columns {
-          column.is_faithful(
-            row[position],
-            exported.rows[index][position],
-            exported.codebook.columns[position].convention,
-          )
-        }
-    }
-}
-
-// Whether each absence is written as its named number, wherever that's due.
-pub spec fn Table.writes_named_codes(self, rows: [List<Text>], written: [List<Text>]) -> Bool {
-  written.size == rows.size and every index, row in rows {
-    row.size == @columns.size
-      and written[index].size == row.size
-      and every position, column in @columns {
-        column.writes_due_number(row[position], written[index][position], @named_codes)
-      }
-  }
-}
-
-// Whether the codebook's entries give the code that each absence was written as, and no others.
-pub spec fn Table.lists_its_codes(
-  self,
-  rows: [List<Text>],
-  written: [List<Text>],
-  listed: [ColumnCodes],
-) -> Bool {
-  opaque
-  listed.size == @columns.size
-    and written.size == rows.size
-    and (every index, row in rows {
-      row.size == @columns.size
-        and written[index].size == row.size
-        and every position, column in @columns {
-          column.is_listed(row[position], written[index][position], listed[position].entries)
-        }
-    })
-    and every position, column in @columns {
-      every entry in listed[position].entries {
-        any text in cells_at(rows, position) { column.source.reason_for(text) == entry.reason }
-      }
-    }
-}
-
-// Whether there's a warning for each new code that goes against a named number.
-pub spec fn Table.warns_of_named_codes(
-  self,
-  rows: [List<Text>],
-  written: [List<Text>],
-  warnings: [Warning],
-) -> Bool {
-  opaque
-  written.size == rows.size and every index, row in rows {
-    row.size == @columns.size
-      and written[index].size == row.size
-      and every position, column in @columns {
-        column.is_warned_of(row[position], written[index][position], @named_codes, warnings)
-      }
-  }
 }
 
 fn Table.write(self, rows: [List<Text>], report: Report) -> Export {

@@ -16,3 +16,19 @@ internal proof fn Column.can_write_checked_cell(
   planned.holds_what_its_target_does(@target, found.reason_counts.keys(), @merges)
   if @source.reason_for(text) is some(reason) { prove found.reason_counts.keys().has(reason) }
 }
+
+// If a plan has the named numbers that are due, so does a cell that's written by it.
+internal proof fn Column.planned_code_is_due_number(
+  self,
+  named: NamedCodes,
+  reasons: [Reason],
+  planned: Plan,
+  text: Str,
+  written: Str,
+) {
+  require @plans_due_numbers(named, reasons, planned), @writes_planned_code(planned, text, written)
+  require if @source.reason_for(text) is some(reason) { reasons.has(reason) }
+
+  about @plans_due_numbers(named, reasons, planned), @writes_due_number(text, written, named)
+  claim @writes_due_number(text, written, named)
+}

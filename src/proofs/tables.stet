@@ -8,13 +8,12 @@ spec fn Table.writes_planned_codes(
   rows: [List<Text>],
   written: [List<Text>],
 ) -> Bool {
-  plans.size == @columns.size and written.size == rows.size and every index, row in rows {
-    row.size == @columns.size
-      and written[index].size == row.size
-      and every position, column in @columns {
-        column.writes_planned_code(plans[position], row[position], written[index][position])
-      }
-  }
+  plans.size == @columns.size
+    and @every_cell(
+      rows,
+      written,
+      (column, position, text, cell) => column.writes_planned_code(plans[position], text, cell),
+    )
 }
 
 proof fn Table.keeps_named_codes(
@@ -35,25 +34,14 @@ proof fn Table.keeps_named_codes(
 
   claim @writes_named_codes(rows, written)
 
-  prove every index, row in rows {
-    every position, column in @columns {
-      column.writes_due_number(row[position], written[index][position], @named_codes)
+  prove every position, column in @columns {
+    every row in rows {
+      if column.source.reason_for(row[position]) is some(reason) {
+        report.columns[position].reason_counts.keys().has(reason)
+      }
     }
   } by {
     prove cells_at(rows, position).has(row[position])
-    if column.source.reason_for(row[position]) is some(reason) {
-      prove report.columns[position].reason_counts.keys().has(reason)
-      prove column.writes_planned_code(plans[position], row[position], written[index][position])
-      prove plans[position].codes.get(reason) == written[index][position]
-      prove column.plans_due_numbers(
-        @named_codes,
-        report.columns[position].reason_counts.keys(),
-        plans[position],
-      )
-      if column.number_due(reason, @named_codes) is some(number) {
-        prove plans[position].codes.get(reason) == "{number}"
-      }
-    }
   }
 }
 
