@@ -132,6 +132,7 @@ pub fn Table.export(self, rows: [List<Text>]) -> Export fails Report {
   @write(rows, report)
 }
 
+// Plans the columns of a table that has no obstacle, and writes its rows and its codebook.
 fn Table.write(self, rows: [List<Text>], report: Report) -> Export {
   proved require (every row in rows { row.size == @columns.size }) and @is_judged_by(report, rows)
   proved require every found in report.columns {
@@ -145,28 +146,13 @@ fn Table.write(self, rows: [List<Text>], report: Report) -> Export {
   claim @warns_of_named_codes(rows, result.rows, result.codebook.warnings)
 
   plans = @plan(report.columns.map(found => found.reason_counts.keys()))
-  columns = List.filled_by(@columns.size, position => {
-    found = report.columns[position]
-    ColumnCodes.of(found.name, plans[position], found.reason_counts)
-  })
-
-  prove every row in rows {
-    every position, column in @columns { column.can_write_with(row[position], plans[position]) }
-  } by {
-    found = report.columns[position]
-    prove cells_at(rows, position).has(row[position])
-    column.can_write_checked_cell(found, cells_at(rows, position), plans[position], row[position])
-  }
-
-  written = rows.map(row => @write_row(row, plans))
-  prove @writes_named_codes(rows, written) by { @keeps_named_codes(rows, written, plans, report) }
-  prove @lists_its_codes(rows, written, columns) by {
-    @lists_what_it_writes(rows, written, plans, report, columns)
-  }
-
+  written = @write_rows(rows, report, plans)
   new_codes = @new_codes(plans)
-  codebook = Codebook.of(columns, new_codes, @named_codes)
-  prove @warns_of_named_codes(rows, written, codebook.warnings) by {
+  codebook = Codebook.of(column_codes(plans, report), new_codes, @named_codes)
+
+  proof {
+    @keeps_named_codes(rows, written, plans, report)
+    @lists_what_it_writes(rows, written, plans, report, codebook.columns)
     @warns_of_what_it_writes(rows, written, plans, new_codes, codebook.warnings)
   }
 
@@ -210,6 +196,38 @@ fn Table.plan(self, reasons: [List<Reason>]) -> List<Plan> {
   plans
 }
 
+// Writes rows that passed their check, by the plans for the reasons in its report.
+fn Table.write_rows(self, rows: [List<Text>], report: Report, plans: [Plan]) -> List<List<Text>> {
+  proved require (every row in rows { row.size == @columns.size }) and @is_judged_by(report, rows)
+  proved require every found in report.columns { found.bad_values.is_empty() }
+  proved require plans.size == report.columns.size == @columns.size
+    and every position, column in @columns {
+      plans[position].is_made_for(
+        column.target,
+        report.columns[position].reason_counts.keys(),
+        column.merges,
+      )
+    }
+
+  claim @writes_planned_codes(plans, rows, result)
+  claim plans.size == @columns.size
+    and @every_cell(
+      rows,
+      result,
+      (column, position, text, cell) => column.is_faithful(text, cell, plans[position].convention),
+    )
+
+  prove every row in rows {
+    every position, column in @columns { column.can_write_with(row[position], plans[position]) }
+  } by {
+    found = report.columns[position]
+    prove cells_at(rows, position).has(row[position])
+    column.can_write_checked_cell(found, cells_at(rows, position), plans[position], row[position])
+  }
+
+  rows.map(row => @write_row(row, plans))
+}
+
 fn Table.write_row(self, row: [Text], plans: [Plan]) -> List<Text> {
   proved require row.size == plans.size == @columns.size
     and every position, column in @columns { column.can_write_with(row[position], plans[position]) }
@@ -234,4 +252,21 @@ fn Table.new_codes(self, plans: [Plan]) -> List<NewCode> {
   for position, column in @columns { codes.append(column.new_codes(plans[position])) }
 
   codes
+}
+
+// Gives each column's part of the codebook.
+fn column_codes(plans: [Plan], report: Report) -> List<ColumnCodes> {
+  proved require plans.size == report.columns.size and every position, found in report.columns {
+    every reason, _ in found.reason_counts { plans[position].codes.has(reason) }
+  }
+
+  claim result.size == plans.size and every position, codes in result {
+    identical(codes.convention, plans[position].convention)
+      and codes.lists(plans[position], report.columns[position].reason_counts)
+  }
+
+  List.filled_by(plans.size, position => {
+    found = report.columns[position]
+    ColumnCodes.of(found.name, plans[position], found.reason_counts)
+  })
 }

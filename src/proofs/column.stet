@@ -1,4 +1,4 @@
-// Why a column that passed its check can be written.
+// Why a column that passed its check can be written, and then has its named numbers.
 part of column
 
 // A plan for the reasons in a report can write any cell that the report found nothing wrong with.

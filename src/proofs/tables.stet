@@ -1,21 +1,6 @@
 // Why rows that are written by the plans have the named numbers, and agree with the codebook.
 part of tables
 
-// Whether each absence is written as the code that its column's plan has for it.
-spec fn Table.writes_planned_codes(
-  self,
-  plans: [Plan],
-  rows: [List<Text>],
-  written: [List<Text>],
-) -> Bool {
-  plans.size == @columns.size
-    and @every_cell(
-      rows,
-      written,
-      (column, position, text, cell) => column.writes_planned_code(plans[position], text, cell),
-    )
-}
-
 proof fn Table.keeps_named_codes(
   self,
   rows: [List<Text>],

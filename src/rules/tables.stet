@@ -84,3 +84,18 @@ pub spec fn Table.warns_of_named_codes(
     (column, _, text, cell) => column.is_warned_of(text, cell, @named_codes, warnings),
   )
 }
+
+// Whether each absence is written as the code that its column's plan has for it.
+spec fn Table.writes_planned_codes(
+  self,
+  plans: [Plan],
+  rows: [List<Text>],
+  written: [List<Text>],
+) -> Bool {
+  plans.size == @columns.size
+    and @every_cell(
+      rows,
+      written,
+      (column, position, text, cell) => column.writes_planned_code(plans[position], text, cell),
+    )
+}
