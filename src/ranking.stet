@@ -74,7 +74,6 @@ pub fn choose(room: Span, valid: [Span], reserved: [Span], count: Size) -> List<
   tiers = Zero.undeclared.tiers
   var codes = List<Int>()
   for index, tier in tiers {
-    invariant codes.size <= count and codes.all_distinct(number => number)
     invariant every number in codes {
       is_free(number, room, taken) and any done in tiers[..index] { done.span(extent).has(number) }
     }

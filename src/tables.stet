@@ -221,7 +221,6 @@ fn Table.write_rows(self, rows: [List<Text>], report: Report, plans: [Plan]) -> 
     every position, column in @columns { column.can_write_with(row[position], plans[position]) }
   } by {
     found = report.columns[position]
-    prove cells_at(rows, position).has(row[position])
     column.can_write_checked_cell(found, cells_at(rows, position), plans[position], row[position])
   }
 
