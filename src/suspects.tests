@@ -75,6 +75,20 @@ test "with no range, a small number is suspected if it's beyond the other values
   expect flagged(field, []) == []
 }
 
+test "a value outside the range isn't suspected unless it looks like a code" {
+  expect flagged(ages(), ["42", "995"]) == []
+}
+
+test "in an open range, one missed code hides the smaller suspects" {
+  field = Convention.numbers(low: "0")
+  expect flagged(field, ["1", "5", "8", "9"]) == ["8", "9"]
+  expect flagged(field, ["1", "5", "8", "9", "95"]) == []
+}
+
+test "free text doesn't suspect a number just for spelling one of its codes another way" {
+  expect flagged(Convention.free_text(codes: [("95", :unknown)]), ["95", "95.0"]) == []
+}
+
 type Small = Int where -12 <= it <= 12
 
 test "the small numbers that are suspected agree with a model" (
