@@ -1,124 +1,123 @@
 # missing
-Datasets hide absent values behind blanks, negative numbers and strings of nines. This package reads
-such codes as typed reasons for absence, chooses safe codes when you write to another convention,
-and flags undeclared values that look like codes. It works on a column of text or on a whole table,
-and leaves the files to you.
+Datasets hide absent values behind blanks, negative numbers and strings of nines, and each has its
+own codes for "unknown" or "refused". This package moves a table from one set of codes to another
+without mixing up a real value and an absent one. It chooses safe codes for the new file, tells you
+beforehand what would be lost, and flags values that look like codes you haven't declared. It works
+on rows of text, and leaves reading and writing the files to you.
 
-Add it with `stet add DIR data/missing`, where DIR is this folder.
+## Exporting a table
+In an empty folder, run `stet new . tool empty` and then `stet add DIR data/missing`, where DIR is
+this package's folder. Save this program as src/main.stet, and run it with `stet run`.
 
-```stet
-import data/missing { Convention, Plan }
-
-fn main() {
-  column: List<Text> = ["042", "999", "N/A", "99"]
-  source = Convention.numbers("0", "120", codes: [("999", :unknown), ("N/A", :not_applicable)])
-
-  // Prints: "99" is a string of nines (1 cell). It stays a real value.
-  for suspect in source.suspects(column) { Console.print("{suspect}") }
-
-  cells = source.read_all(column)  // Each is :value(text) or :absent(reason).
-
-  // This fails with a Loss if the target can't keep the reasons apart.
-  plan = Plan.new(Convention.numbers("0", "99", width: 2), missing.reasons_in(cells))
-
-  Console.print(plan.write_all(cells).join(" "))  // Prints: 42 -9 -8 99
-  for reason, code in plan.codes { Console.print("{reason} is written as {code}") }
-}
-```
-
-[demo/main.stet](demo/main.stet) converts the columns of a CSV file, and handles a loss.
-
-## Declaring a field
-| Call | What it does |
-|-|-|
-| `Convention.numbers(low, high, width, codes, new_codes)` | Declares a field of numbers. The code 999 also matches `999.0`, `0999` and `9.99e2`. Every argument is optional. |
-| `Convention.categories(valid, width, codes, new_codes)` | Declares a field whose values come from a list. |
-| `Convention.free_text(width, codes)` | Declares a field in which any text may be real. |
-| `field.declare(code, reason)` | Adds a code. A blank is `""`. |
-| `field.declare_range(reason, low, high)` | Adds a range of codes, as in `field.declare_range(:unknown, high: "-1")`. |
-| `field.read(text)`, `field.read_all(column)` | Separates real values from reasons. |
-| `field.suspects(column)` | Lists the real values that look like codes, each with a clue, a count and its first index. |
-
-A reason is `:unknown`, `:refused`, `:not_applicable`, `:other("your own")`, or `:unspecified` for
-an absence that doesn't say why. Spaces around a cell are ignored, and case matters.
-
-A word that differs from a code only in its case is suspected. For suspicion alone, ß counts as ss,
-and i, ı, I and İ as one letter. Other accents still tell words apart, so `NAO SEI` isn't suspected
-when the code is `não sei`.
-
-**A warning.** A field of text may have both `9` and `09` as codes, for two reasons, and they're
-written as declared. A spreadsheet would merge them into one code, and no loss is reported.
-
-## Exporting
-`Plan.new(target, reasons)` settles every code before anything is written. Give it
-`missing.reasons_in(cells)`, or `source.reasons()` to get the same codes for every file.
-
-- **The target's own codes.** A reason gets its first single code, or else a whole number from one
-  of its ranges, or else a range's end, such as 9.99 for 9.97 to 9.99.
-- **New codes.** A reason that has none of those gets a whole number that fits the width and lies
-  outside the valid range: 999, 998, 997, or else -9, -8, -7, or else any that's left, with 0 last.
-  `new_codes: :unsigned` rules out negative ones, and `:forbidden` rules out all. No code is chosen
-  for free text, or for numbers with no range, since any might be real.
-- **The codebook.** `plan.codes` gives the code that each reason is written as, and
-  `plan.convention` reads the result. After a merge, a code means the reason that was kept.
-- **Losses.** If there are too few codes, `Plan.new` fails with a `Loss`, whose `reasons` are the
-  ones that can't be kept. To accept that, pass its `remedy` as `merges`, which writes them as
-  unspecified. Or choose for yourself, as in `merges: Map.of_pairs([(:refused, :unknown)])`.
-- **Real values.** `plan.write(cell)` and `plan.write_all(cells)` fail on a value that is one of the
-  target's codes, isn't valid there, or is too wide. A value is written exactly as it was read,
-  unless it only fits without its padding, as a plain number, such as 42 for +042.0, or without the
-  zero before its point, such as -.5 for -0.5.
-- **Other spellings of a code.** Free text whose code is 999 also refuses a real `999.0` or `0999`
-  with `:is_a_code`, since a spreadsheet would make it the code. It still reads them as real values.
-  A listed category, such as `09` beside the code 9, is written.
-
-**A limit.** A cell doesn't remember whether its source held numbers or text. A plan for a field of
-numbers treats `01` and `1` as one value, even if they were two categories, and no loss is reported.
-Such a column needs a target of categories or free text. A table knows the source, and reports this.
-
-## Exporting a whole table
 ```stet
 import data/missing { Column, Convention, Table }
 
 fn main() {
+  // A column's source says how it's coded now, and its target says what the new file can hold.
   source = Convention.numbers(codes: [("DK", :unknown), ("REF", :refused)])
-  rating = Convention.numbers("1", "5", width: 1)
   survey = Table.new([
-    Column { name: "q1", source, target: rating },
-    Column { name: "q2", source, target: rating },
+    Column { name: "age", source, target: Convention.numbers("0", "120", width: 3) },
+    Column { name: "rating", source, target: Convention.numbers("1", "5", width: 1) },
   ])
 
-  rows: List<List<Text>> = [["DK", "3"], ["REF", "REF"], ["4", "REF"]]
-  exported = survey.export(rows) catch report {
-    Console.print("{report}")  // It has a line for each obstacle and each suspect.
-    return
-  }
+  rows: List<List<Text>> = [["42", "DK"], ["REF", "4"], ["99", "REF"]]
 
-  for row in exported.rows { Console.print(row.join(",")) }  // Prints 9,3 and 8,8 and 4,8.
+  // Check first, since a successful export doesn't give its suspects.
+  report = survey.check(rows)
+  Console.print("{report}")
+  if report.obstacle_count() > 0 { return }
 
-  // The first line is: q1: unknown is written as "9" (1 cell)
+  exported = survey.export(rows)
+  for row in exported.rows { Console.print(row.join(",")) }
   Console.print("{exported.codebook}")
 }
 ```
 
-| Call | What it does |
-|-|-|
-| `Table.new(columns, named_codes)` | Declares the columns in order. Each has a `name`, a `source`, a `target` and any `merges`. A repeated name is refused. `named_codes` is optional, and is described below. |
-| `survey.check(rows)` | Gives a `Report`, whose `obstacle_count()` is 0 if the rows can be exported. The rows have no header. |
-| `survey.accept_remedies(report)` | Gives up just the reasons that the report shows as lost: whatever a column would write as one of those becomes unspecified. A loss with no remedy changes nothing. The report may be another file's or another table's. `survey` has to be a `var`. |
-| `survey.export(rows)` | Gives the `rows` and a `codebook`, or fails with the report. Use `check` to see the suspects of rows that can be exported. |
+It prints the report, the new rows and the codebook:
 
-**The report** has the `bad_rows`, which have too few or too many cells and are otherwise ignored.
-Then each of its `columns` has:
-- Its `reason_counts`, and the `loss` that it would have alone for those reasons.
-- Its `bad_values`, by first row. A `:refusal` is one spelling of a real value that the target
-  refuses, with its problem and its count. A `:collision` is a group of real values that differ in
-  the source but are one value in the target, such as the categories `01` and `1` as numbers.
-- Its `suspects`, which are no obstacle.
+```text
+age: suspected, but no obstacle: "99" is a string of nines (1 cell)
+42,9
+999,4
+99,8
+age: refused is written as "999" (1 cell)
+rating: unknown is written as "9" (1 cell)
+rating: refused is written as "8" (1 cell)
+```
 
-**New codes** agree across the table where they can. Reasons are settled after merges, in the order
-of `reasons_in`, and columns from left to right. A number is *clear* for a reason if no column reads
-it as another reason, and you haven't named it for another.
+The 99 is a *suspect*. It looks like a code, but it stays a real age unless you declare it in the
+source. The rating's codes are 9 and 8, since they fit its width and aren't ratings. Those are valid
+ages, so the age gets 999.
+
+These are the calls on a table:
+- `Table.new(columns, named_codes)` declares the columns in order, and refuses a repeated name. Each
+  column has a `name`, a `source`, a `target` and any `merges`. You can leave out `named_codes`.
+- `survey.check(rows)` gives a `Report` of every *obstacle*, which is anything that stops an export.
+  The rows have no header.
+- `survey.accept_remedies(report)` gives up the reasons that the report shows as lost.
+- `survey.export(rows)` gives the new `rows` and a `codebook`, or fails with the report.
+
+Before you rely on the result, read the [limits](#limits) and [what's proved](#whats-proved).
+
+## Declaring a source or a target
+A `Convention` says which real values a field can hold, and which codes stand for an absence.
+- `Convention.numbers(low, high, width, codes, new_codes)` declares a field of numbers, and every
+  argument is optional. The code 999 also matches `999.0`, `0999` and `9.99e2`.
+- `Convention.categories(valid, width, codes, new_codes)` declares a field whose values come from a
+  list.
+- `Convention.free_text(width, codes)` declares a field in which any text may be real.
+- `field.declare(code, reason)` adds a code. A blank is the code `""`.
+- `field.declare_range(reason, low, high)` adds a range of codes, as in
+  `field.declare_range(:unknown, high: "-1")`.
+
+A reason is `:unknown`, `:refused`, `:not_applicable`, `:other("your own")`, or `:unspecified` for
+an absence that doesn't say why. To write one reason as another, give its column a merge, as in
+`merges: Map.of_pairs([(:refused, :unknown)])`.
+
+Spaces around a cell are ignored, and case matters. A word that differs from a code only in its case
+is suspected. For suspicion alone, ß counts as ss, and i, ı, I and İ count as one letter. Other
+accents still tell words apart, so `NAO SEI` isn't suspected when the code is `não sei`.
+
+## Reading a report
+A report's `bad_rows` have too few or too many cells. Each is an obstacle, and is otherwise ignored.
+Each of its `columns` has these fields:
+- `reason_counts` says how many cells have each reason.
+- `loss` is set if the target has too few codes for those reasons, and names the ones that it can't
+  keep.
+- `bad_values` lists the other obstacles, by first row. A `:refusal` is one spelling of a real value
+  that the target refuses, with its problem and its count. A `:collision` is a group of real values
+  that differ in the source but are one value in the target, such as the categories `01` and `1` as
+  numbers.
+- `suspects` lists the real values that look like codes, each with a clue, a count and its first
+  index. They're no obstacle.
+
+**To get past a loss,** widen the target, add merges of your own, or declare the table as a `var`
+and call `survey.accept_remedies(report)`. Whatever a column would have written as a lost reason
+then becomes unspecified. A loss with no remedy changes nothing. The report may be another file's or
+another table's.
+
+**A real value is refused** if it's one of the target's codes, isn't valid there, or is too wide.
+Otherwise it's written exactly as it was read, unless it only fits without its padding, as a plain
+number, such as 42 for +042.0, or without the zero before its point, such as -.5 for -0.5.
+
+Free text whose code is 999 also refuses a real `999.0` or `0999` with `:is_a_code`, since a
+spreadsheet would make it the code. It still reads them as real values. A listed category, such as
+`09` beside the code 9, is written.
+
+## How codes are chosen
+A reason gets the target's own code if there is one. That's its first single code, or else a whole
+number from one of its ranges, or else a range's end, such as 9.99 for 9.97 to 9.99.
+
+Otherwise it gets a *new code*, which is always a whole number, and never a blank or a fraction. A
+number is *safe* as a new code if it fits the width, lies outside the valid range, isn't in use in
+that field and has at most 15 digits. The first choice is a series such as 999, 998, 997, then one
+such as -9, -8, -7, and then any number that's left. A target's `new_codes: :unsigned` rules out
+negative numbers, and `:forbidden` rules out all.
+
+New codes agree across a table where they can. Reasons are settled after merges, in the order
+unknown, refused, not applicable, your own by name, and unspecified, and columns are settled from
+left to right. A number is *clear* for a reason if no column reads it as another reason, and you
+haven't named it for another.
 - A number that you named for the reason comes first. The rest is for columns that don't get one.
 - If a clear number is safe in every column that needs one, they all get the same. Otherwise each
   gets a clear number that's safe there.
@@ -128,55 +127,127 @@ it as another reason, and you haven't named it for another.
   a target declares for it, is still preferred.
 - A column with no clear number left takes any that's safe there, so sharing never causes a loss.
 
-**The codebook** has `columns`, each with the `convention` that reads the result, and an entry for
-each reason that occurs: its `code`, the reason that it `reads_as`, and its `count` of cells. Its
-`warnings` are about new codes, and none is an obstacle. Each has the `code`, its `meanings`, which
-are reasons with their columns, and a `cause`:
-- `:read_differently`: another column reads the code as a different reason.
-- `:named_for_others(reasons)`: it's a number that you named only for these other reasons.
-- `:passed_over(number)`: you named this other number for its reason, after merges.
-
-Exporting 500 columns and 10,000 rows takes about 3 seconds. So does exporting a few rows to 40
-columns that each have 240,000 numeric categories.
+[NOTES.md](NOTES.md) has the finer rules.
 
 ### Naming a number for a reason
-New codes depend on which reasons occur, so refused can be 8 one month and 9 the next. To keep a
-reason's code the same in every file, name its number once for the table.
+To keep a reason's code the same in every file, name its number once for the table.
 
 ```stet
 import data/missing { Column, Convention, Table }
 
 fn main() {
   source = Convention.numbers(codes: [("DK", :unknown), ("REF", :refused)])
-  rating = Convention.numbers("1", "5", width: 2)
   survey = Table.new(
-    [Column { name: "q1", source, target: rating }, Column { name: "q2", source, target: rating }],
-    named_codes: Map.of_pairs([(:unknown, -1), (:refused, -2), (:other("skipped"), 77)]),
+    [
+      Column { name: "wide", source, target: Convention.numbers("1", "5", width: 2) },
+      Column { name: "narrow", source, target: Convention.numbers("1", "5", width: 1) },
+    ],
+    named_codes: Map.of_pairs([(:unknown, -1), (:refused, -2)]),
   )
 
-  exported = survey.export([["DK", "3"], ["REF", "REF"], ["4", "REF"]])
-  for row in exported.rows { Console.print(row.join(",")) }  // Prints -1,3 and -2,-2 and 4,-2.
-
-  // There are none here. Read any before you stack this file with others.
+  exported = survey.export([["DK", "3"], ["REF", "REF"]])
+  for row in exported.rows { Console.print(row.join(",")) }
   for warning in exported.codebook.warnings { Console.print("warning: {warning}") }
 }
 ```
 
+```text
+-1,3
+-2,9
+warning: refused is written as "9" in narrow, though -2 was named for it
+```
+
 - Your number is the first choice in each column that needs a new code for the reason, after merges.
   A target that has its own code for the reason still writes that.
-- **A column passes over a number that isn't safe there:** one that's too wide, is valid, is already
-  a code, is ruled out by `new_codes` or has more than 15 digits. So -1 is never written in a width
-  of 1. That column gets a code as usual, which can change from file to file, so the codebook warns
-  you.
+- A column passes over a number that isn't safe there, or that its `new_codes` rules out. That's why
+  -2 isn't written in a width of 1. The column gets a code as usual, and the codebook warns you.
 - Other reasons avoid your number even if its reason doesn't occur. A column with no clear number
   left may still take it, and the codebook warns you.
-- Naming one number for two reasons doesn't merge them. In a column that needs both, the earlier
-  reason gets it, and the later has a warning. Use `merges` to write them alike.
 - Your numbers stay with the table when you accept remedies.
 
+## Reading a codebook Each of a codebook's `columns` has the `convention` that reads the new file.
+It also has an entry for each reason that occurs, with its `code`, the reason that it `reads_as`,
+and its `count` of cells.
+
+The codebook's `warnings` are about new codes. None is an obstacle, but read them before you stack
+this file with others. Each has the `code`, its `meanings`, which are reasons with their columns,
+and one of these as its `cause`:
+- `:read_differently` means that another column reads the code as a different reason.
+- `:named_for_others(reasons)` means that you named this number only for these other reasons.
+- `:passed_over(number)` means that you named this other number for its reason, after merges.
+
+## Converting a single column
+You can also take each step yourself, for one column.
+
+```stet
+import data/missing { Convention, Plan }
+
+fn main() {
+  column: List<Text> = ["042", "999", "N/A", "99"]
+  source = Convention.numbers("0", "120", codes: [("999", :unknown), ("N/A", :not_applicable)])
+  for suspect in source.suspects(column) { Console.print("{suspect}") }
+
+  cells = source.read_all(column)  // Each is :value(text) or :absent(reason).
+  plan = Plan.new(Convention.numbers("0", "99", width: 2), missing.reasons_in(cells))
+  Console.print(plan.write_all(cells).join(" "))
+  for reason, code in plan.codes { Console.print("{reason} is written as {code}") }
+}
+```
+
+```text
+"99" is a string of nines (1 cell)
+42 -9 -8 99
+unknown is written as -9
+not applicable is written as -8
+```
+
+- `field.read(text)` and `field.read_all(column)` separate real values from reasons.
+- `Plan.new(target, reasons, merges)` settles every code before anything is written. Give it
+  `missing.reasons_in(cells)`, or `source.reasons()` to get the same codes for every file.
+- If there are too few codes, `Plan.new` fails with a `Loss`. To accept that, pass the loss's
+  `remedy` as `merges`, which writes its `reasons` as unspecified.
+- `plan.write(cell)` and `plan.write_all(cells)` fail on a real value that the target refuses.
+- `plan.codes` gives the code that each reason is written as, and `plan.convention` reads the
+  result. After a merge, a code means the reason that was kept.
+
+[demo/main.stet](demo/main.stet) converts the columns of a CSV file this way, and handles a loss.
+
+## Limits
+**Suspicion is a guess,** so it can miss a code or flag a real value.
+- A value outside its source's range may go unsuspected, as an age of 995 does.
+- In an open range, one missed code such as 95 hides the suspects 8 and 9.
+- Free text whose code is 95 doesn't suspect 95.0.
+- A successful export doesn't give its suspects, so call `check` to see them.
+
+**You may not get the codes that you expect.**
+- New codes depend on which reasons occur, so refused can be 8 one month and 9 the next, unless you
+  name a number that's safe in its column.
+- A number that's named for a misspelled reason is never written for the reason that you meant, and
+  nothing says so.
+- No new code is chosen for free text, or for numbers with no range, since any might be real.
+  Declare codes in such a target yourself.
+
+**Different values or codes can still be merged,** and no loss is reported.
+- A spreadsheet may merge two values, or a value and a code, such as the categories `9` and `09`, or
+  two numbers of over 15 digits.
+- A field of text may have both `9` and `09` as codes, for two reasons. They're written as declared,
+  and a spreadsheet would merge them into one code.
+- A cell doesn't remember whether its source held numbers or text. So a plan for a single column of
+  numbers treats `01` and `1` as one value, even if they were two categories. Such a column needs a
+  target of categories or free text. A table knows the source, and does report this.
+
+**Large tables take seconds.** Exporting 500 columns and 10,000 rows takes about 3 seconds. So does
+exporting a few rows to 40 columns that each have 240,000 numeric categories. A table with many
+thousands of different reasons can take much longer.
+
 ## What's proved
-Planning and writing never panic, and nor does a table's export if its check finds no obstacle. For
-declaring, reading and checking, the rules below hold whenever the call doesn't panic.
+The compiler proves the rules in this section for every input. Planning and writing never panic, and
+nor does a table's export if its check finds no obstacle. For declaring, reading and checking, the
+rules hold whenever the call doesn't panic.
+
+The proofs are about how this package reads what's written, and not how a spreadsheet does. They
+rely on its own way of reading and comparing numbers, which is proved right only for whole numbers
+in plain digits.
 
 **Declaring and reading**
 - A field keeps the valid range or categories, the width, the codes and the `new_codes` that it was
@@ -195,7 +266,7 @@ declaring, reading and checking, the rules below hold whenever the call doesn't 
 **Planning**
 - A reason gets the target's own code if there is one. In a range of codes, that's a whole number
   that fits and has at most 15 digits, or else an end that fits and isn't another reason's code.
-- A new code is *safe*: it fits the width, lies outside the valid range, isn't in use in that field,
+- A new code is safe: it fits the width, lies outside the valid range, isn't in use in that field,
   has at most 15 digits and obeys `new_codes`. In a field of text, 9 counts as in use if a category
   or a code is another spelling of it, such as 09.
 - A plan succeeds whenever there's a different safe number for each reason that needs a new code.
@@ -241,28 +312,25 @@ declaring, reading and checking, the rules below hold whenever the call doesn't 
   named numbers stay as they were. So two reasons are written alike only if the column's own merges
   say so, or each was shown as lost or was unspecified already.
 
-**Where the proofs stop**
-- They're about how this package reads what's written. A spreadsheet may still merge two values, or
-  a value and a code, such as the categories `9` and `09`, or two numbers of over 15 digits.
-- They rely on the package's own way of reading and comparing numbers. That's proved right for whole
-  numbers in plain digits. Reading a number with a point or an exponent is only tested, as are
-  comparing two fractions and telling which texts aren't numbers.
+## What's only tested
+These are tested, mostly against slow models, but aren't proved.
+- A number with a point or an exponent is read rightly, two fractions are compared rightly, and
+  other texts aren't taken for numbers.
+- A refusal has the right details.
+- A loss names the last reasons, and no more than it has to, and a plan with its remedy succeeds.
+- Codes are preferred in the order above, with 0 last, and a range's end has the right spelling.
+- A number or an end is written if it fits only in its plain form, with or without the zero before
+  its point.
+- A table's report lists the right items. The proofs say only whether there's an obstacle.
+- Accepting a table's own report ends each loss that has a remedy.
+- New codes agree across a table, and are clear where they can be, so other reasons avoid a named
+  number.
+- A number that's named for two reasons goes to the earlier.
+- A codebook has the right column names, and each entry has the right `reads_as` and `count`.
+- A codebook warns of the new codes that columns read differently, and has no needless warnings.
+- A codebook's conventions have no new code that wasn't written.
+- Reports and codebooks are printed as shown.
+- The right values are suspected, and a suspect's index is that of its first cell.
 
-**Only tested,** mostly against slow models:
-- The details of a refusal.
-- That a loss names the last reasons, and no more than it has to, and that a plan with its remedy
-  succeeds.
-- Which codes are preferred, including that 0 comes last, and how a range's end is spelled.
-- That a number or an end is written if it fits only in its plain form, with or without the zero
-  before its point.
-- What a table's report lists, beyond whether there's an obstacle, and that accepting its own report
-  ends each loss that has a remedy.
-- That new codes agree across a table, and are clear where they can be. That covers other reasons
-  avoiding a named number.
-- Which reason gets a number that's named for two.
-- A codebook's column names, and each entry's `reads_as` and `count`.
-- Its warnings of codes that columns read differently, and that it has no needless warnings.
-- That a codebook's conventions have no new code that wasn't written.
-- How a report and a codebook are printed.
-- Which values are suspected, and that a suspect's index is that of its first cell. Suspicion is a
-  guess, so it can miss a code or flag a real value.
+To check all of this yourself, run `stet prove --thorough` and then `stet test --thorough --scripts`
+in this folder.
