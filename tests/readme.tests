@@ -1,6 +1,7 @@
-// How the README is laid out, and what it says of a codebook.
+// How the README and the notes are laid out, and what the README says of a codebook.
 
 const readme: Str = embed "../README.md"
+const notes: Str = embed "../NOTES.md"
 
 // A heading without its # marks, and the lines from there to the next heading.
 data Section { heading: Text, lines: List<Text> }
@@ -17,6 +18,27 @@ fn sections(page: Str) -> List<Section> {
   }
 
   found
+}
+
+// A title is a few plain words, and only its first letter may be a capital. Text that has run into
+// one shows by its capital, its full stop or its markup, even if it isn't a whole sentence.
+fn is_title(heading: Str) -> Bool {
+  1 <= heading.words().count() <= 8
+    and heading[0].is_letter()
+    and heading.bytes[1..].all(byte => byte is 'a'..='z' | ' ' | ',' | '\'')
+}
+
+expect is_title(each("What's only tested", "Reasons, merges and losses"))
+expect not is_title(each("", "Limits It is", "Limits `check`", "Limits - a value", "Limits apply."))
+
+test "each heading in the README and the notes is a title alone" {
+  headings = (sections(readme) + sections(notes)).map(section => section.heading)
+  expect headings.filter(heading => not is_title(heading)) == []
+}
+
+test "each section of the README has text below its heading" {
+  empty = sections(readme).filter(section => section.lines.all(line => line.is_blank()))
+  expect empty.map(section => section.heading) == []
 }
 
 test "the README has these headings, in this order" {
