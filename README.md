@@ -165,9 +165,10 @@ warning: refused is written as "9" in narrow, though -2 was named for it
   left may still take it, and the codebook warns you.
 - Your numbers stay with the table when you accept remedies.
 
-## Reading a codebook Each of a codebook's `columns` has the `convention` that reads the new file.
-It also has an entry for each reason that occurs, with its `code`, the reason that it `reads_as`,
-and its `count` of cells.
+## Reading a codebook
+Each of a codebook's `columns` has the `convention` that reads the new file. Each column also has an
+entry for each reason that occurs in it, with its `code`, the reason that it `reads_as`, and its
+`count` of cells.
 
 The codebook's `warnings` are about new codes. None is an obstacle, but read them before you stack
 this file with others. Each has the `code`, its `meanings`, which are reasons with their columns,
